@@ -1,23 +1,52 @@
 // These tests run the real main on a simulated network, disk and clock. The clock starts on
 // 2027-03-01, at 09:00 UTC.
-import server/scenarios { power_loss, set_disk_fault, start, udp_connect_to, write_bytes }
+import server/scenarios {
+  checkpoint, close, power_loss, send_sigterm, set_disk_fault, start, udp_connect_to, write_bytes,
+}
 
 with scenarios
 
 const monitor_token = "monitor-0123456789"
 const midnight = 1_803_772_800  // 2027-02-28, in UTC
 
-fn with_server(scenario: fn()) {
-  settings = ["--monitor", "127.0.0.1:8090", "MONITOR_TOKEN={monitor_token}"]
-  scenarios.run(main, settings: settings.map(each => each[..]), () => {
-    udp_connect_to("monitor", 8090)
-    scenario()
-  })
+fn with_server_in(zone_name: Str, scenario: fn()) {
+  monitor = "MONITOR_TOKEN={monitor_token}"
+  tokens = "TOKENS=family:family-0123456789,guest:guest-0123456789"
+  scenarios.run(
+    main,
+    settings: [
+      "--listen",
+      "127.0.0.1:8090",
+      "--monitor",
+      "127.0.0.1:8091",
+      "--zone",
+      zone_name,
+      monitor,
+      tokens,
+    ],
+    () => {
+      udp_connect_to("monitor", 8091)
+      sign_in("family")
+      scenario()
+    },
+  )
 }
+
+fn with_server(scenario: fn()) { with_server_in("UTC", scenario) }
 
 // Sends a line from the named client. Returns the reply, which is empty if there wasn't one.
 fn send(client: Str, line: Str) -> Text {
   write_bytes(client, "{line}\n", 5s).bytes().utf8_lossy().trim_end()
+}
+
+fn sign_in(name: Str) { expect send(name, "AUTH {name}-0123456789") == "OK 0" }
+
+// Returns the lines of a listing, after checking that its first line counts them.
+fn ask(request: Str) -> List<Text> {
+  reply = send("family", request)
+  lines = reply.lines()
+  expect lines.first() == "OK {lines.size - 1}"
+  lines[1..].map(line => "{line}")
 }
 
 fn send_readings(readings: Str) -> Text { send("monitor", "{monitor_token} {readings}") }
@@ -65,5 +94,60 @@ test "a reading is confirmed only once it's on disk" {
     power_loss()
     start([])
     expect send_readings("{midnight} 100") == "OK 0 {midnight}"
+  })
+}
+
+test "a day begins at the house's midnight, and is shorter when the clocks go forward" {
+  with_server_in("America/New_York", () => {
+    local_midnight = midnight + 5 * 3600
+    _ = send_readings("{local_midnight - 40} 900 {local_midnight + 80} 0")
+    expect ask("DAY 2027-02-27") == ["day 2027-02-27 measured 40s of 86400s", "total 10Wh 36000J"]
+    expect ask("DAY 2027-02-28") == ["day 2027-02-28 measured 80s of 86400s", "total 20Wh 72000J"]
+    expect ask("DAY")[0] == "day 2027-03-01 measured 0s of 86400s"
+    expect ask("DAY 2026-03-08")[0] == "day 2026-03-08 measured 0s of 82800s"
+    for date in ["0000-01-01", "9999-12-31"] { expect ask("DAY {date}")[1] == "total 0Wh 0J" }
+  })
+}
+
+test "nothing is answered without a reader's token" {
+  with_server(() => {
+    for i, first in ["DAY", "AUTH", "AUTH family", "AUTH {monitor_token}"] {
+      reply = write_bytes("stranger-{i}", "{first}\nDAY\n", 1s)
+      expect reply.bytes() == "ERR auth\n" and reply.is_closed()
+    }
+
+    expect send("monitor", "family-0123456789 {midnight} 100") == ""
+  })
+}
+
+test "a bad argument is rejected, and an unknown or overlong line closes the connection" {
+  with_server(() => {
+    expect send("family", "DAY 2027-02-30") == "ERR syntax"
+    reply = write_bytes("family", "HELLO\nDAY\n", 1s)
+    expect reply.bytes() == "ERR unknown\n" and reply.is_closed()
+
+    sign_in("family")
+    expect send("family", "DAY {"9".repeat(600)}") == "ERR long"
+  })
+}
+
+test "a shutdown doesn't wait for an idle reader or for the monitor" {
+  with_server(() => {
+    since = checkpoint()
+    send_sigterm()
+    expect since.exit_codes() == [0] and checkpoint().at - since.at < 1000
+  })
+}
+
+test "whatever fails, a confirmed reading is kept, and one that's sent again counts once" {
+  with_server(() => {
+    _ = send_readings("{midnight} 360")
+    reply = simulate(() => send_readings("{midnight + 10} 720 {midnight + 20} 0"))
+    close("family")
+    sign_in("family")
+    if reply.starts_with("OK") { expect ask("DAY 2027-02-28")[1] == "total 3Wh 10800J" }
+
+    _ = send_readings("{midnight + 10} 720 {midnight + 20} 0")
+    expect ask("DAY 2027-02-28")[1] == "total 3Wh 10800J"
   })
 }

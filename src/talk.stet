@@ -1,0 +1,72 @@
+// Handles one reader's connection: it signs the reader in, and then answers each line.
+import net
+import time
+import zone { Zone }
+import server/auth_throttle
+import server/config
+import server/listener
+import ./protocol { Request }
+import ./reports
+import ./state { database }
+
+const max_line_size = 512
+
+pub const options: listener.Options = listener.Options {
+  idle_timeout: 5m,
+  request_read_timeout: 30s,
+  shutdown_timeout: 4s,
+  files_per_connection: 0,
+}
+
+pub fn handle_connection(edit connection: listener.Connection, tokens: config.Tokens, home: Zone) {
+  _ = sign_in(edit connection, tokens) else return
+  loop {
+    connection.mark_idle()  // A shutdown doesn't wait for a connection that is between requests.
+    line = connection.read_line(max_line_size)
+    request = protocol.parse(line) catch reason {
+      connection.send("ERR {reason.name}\n")
+
+      // The client may be speaking another protocol, so its later lines mustn't run as commands.
+      if reason is :unknown { return }
+      continue
+    }
+
+    connection.send(respond(request, home))
+  }
+}
+
+// Reads the first line, which has to be `AUTH TOKEN`. Returns the name of the token's owner.
+fn sign_in(edit connection: listener.Connection, tokens: config.Tokens) -> Text? {
+  connection.mark_idle()
+  line = connection.read_line(max_line_size).utf8_lossy()
+  outcome: auth_throttle.Outcome<Text> = match line.words().list() {
+    ["AUTH", token] => auth_throttle.verify_token_text(connection.socket, token, tokens)
+    else => :invalid
+  }
+
+  connection.send(match outcome {
+    :valid(_) => "OK 0\n"
+    :invalid => "ERR auth\n"
+    :try_later => "ERR busy\n"
+  })
+
+  if outcome is :valid(name) { name } else { none }
+}
+
+fn respond(request: Request, home: Zone) -> Text {
+  match request {
+    :day(date) => listing(reports.day(database.state(), date else today(home), home))
+  }
+}
+
+fn today(home: Zone) -> time.Date { home.to_local(Clock.now()).date }
+
+fn listing(lines: [Text]) -> Text { "OK {lines.size}\n{lines.map(line => "{line}\n").join("")}" }
+
+pub fn send_goodbye(socket: net.Conn, reason: listener.EndReason) {
+  match reason {
+    :full => _ = Net.write(socket, "ERR busy\n")
+    :too_long => _ = Net.write(socket, "ERR long\n")
+    :draining | :idle | :stopped(_) | :closed | :aborted => {}
+  }
+}
