@@ -1,0 +1,120 @@
+// Pairs each switch-on with a plausible switch-off.
+import server/store
+import ./fit
+import ./meter { UnixTime, Watts }
+import ./steps { Step }
+
+// A load that stays on for longer than this is part of the background.
+pub const max_run_seconds = 7 * 86_400
+
+// When more switch-ons than this are waiting, the oldest is given up.
+const max_waiting = 64
+
+// Two steps, which are known by their times, and their sizes.
+pub data Run { start: UnixTime, end: UnixTime, rise: Watts, fall: Watts } where start < end
+
+// Motors and heaters draw extra as they start, so the smaller step is the safer estimate.
+pub fn Run.watts(self) -> Watts { min(@rise, @fall) }
+
+pub fn Run.seconds(self) -> Int { @end - @start }
+
+// A rise that is waiting for its fall.
+pub data SwitchOn {
+  at: UnixTime,
+  watts: Watts,
+  floor: Watts,  // the house's lowest level in the day or two before
+  below: Watts,  // the level that it was added to, less what has been switched off since
+}
+
+// The lowest steady levels of a UTC day, and of the last day before it that had a step.
+data Lows { day: Int = 0, current: Watts = meter.max_watts, previous: Watts = meter.max_watts }
+
+pub type Pairing { waiting: List<SwitchOn> = [], latest_step: Int = 0, lows: Lows = Lows {} }
+  claim every on in @waiting { on.at <= @latest_step }
+
+pub Pairing is store.Row
+
+pub fn Pairing.new() -> Pairing { Pairing {} }
+
+// Whether a step at this time is over and done with, so that no later run can have it.
+spec fn Pairing.is_spent(self, at: Int) -> Bool {
+  at <= @latest_step and every on in @waiting { on.at != at }
+}
+
+// Takes the next step, and returns the run that it ends, if there is one.
+pub fn Pairing.add(edit self, step: Step) -> Run? {
+  require step.at > @latest_step
+
+  // Each step belongs to at most one run: a run is made of two steps that weren't spent, it spends
+  // them, and what's spent stays so.
+  claim if result is some(run) {
+    not (old self).is_spent(run.start)
+      and not (old self).is_spent(run.end)
+      and @is_spent(run.start)
+      and @is_spent(run.end)
+  }
+
+  claim every at: Int {
+    if (old self).is_spent(at) { @is_spent(at) }
+  }
+
+  @latest_step = step.at
+  @lows.note(step)
+  @waiting.retain(on => not on.has_expired(step.at))
+  if step.is_rise() {
+    if @waiting.size >= max_waiting { _ = @waiting.remove(0) }
+    floor = min(@lows.current, @lows.previous)
+    @waiting.push(SwitchOn { at: step.at, watts: step.watts(), floor, below: step.before })
+    return none
+  }
+
+  matches = best_matches(@waiting, step.watts())
+  @waiting = left_on(@waiting, matches, step)
+  [on] = matches[..] else return none
+  Run { start: on.at, end: step.at, rise: on.watts, fall: step.watts() }
+}
+
+// Gives up on every switch-on, for when their switch-offs may have been missed.
+pub fn Pairing.give_up(edit self) {
+  claim every at: Int {
+    if (old self).is_spent(at) { @is_spent(at) }
+  }
+
+  @waiting.clear()
+}
+
+fn best_matches(waiting: [SwitchOn], fall: Watts) -> List<SwitchOn> {
+  sizes = waiting.map(on => on.watts)
+  waiting.filter(on => fit.is_best(fall, on.watts, sizes, tolerance: max(15, fall / 4)))
+}
+
+// Returns the switch-ons that are still waiting after a fall. If it has several matches, they're
+// all given up, since there's no telling which is still on.
+fn left_on(waiting: [SwitchOn], matches: [SwitchOn], fall: Step) -> List<SwitchOn> {
+  unmatched_watts = fall.watts() - (matches.first()?.watts else 0)
+  var left = List<SwitchOn>(), stopped_watts = 0
+  for on in waiting {
+    below = max(on.below - stopped_watts, 0)
+
+    // Two things that go off together make one large fall.
+    went_off_too = unmatched_watts >= on.watts / 2 and fall.after < below + on.watts / 2
+    if matches.any(each => each.at == on.at) or went_off_too or on.is_ruled_out_by(fall.after) {
+      stopped_watts += on.watts
+    } else {
+      left.push(SwitchOn { ..on, below })
+    }
+  }
+
+  left
+}
+
+fn SwitchOn.has_expired(self, now: UnixTime) -> Bool { now - @at > max_run_seconds }
+
+// Whether the house is using too little for this to be on, as when a charger has faded out.
+fn SwitchOn.is_ruled_out_by(self, level: Watts) -> Bool { level < @floor + @watts / 2 }
+
+fn Lows.note(edit self, step: Step) {
+  day = step.at / 86_400
+  if day != @day { self = Lows { day, previous: @current } }
+  @current = min(@current, min(step.before, step.after))
+}

@@ -1,0 +1,83 @@
+const start = 1_800_000_000
+
+// Takes a step each minute, and returns the minutes in which each run started and ended.
+fn pair(edit pairing: Pairing, changes: [(Watts, Watts)]) -> List<(Int, Int)> {
+  var runs = List<(Int, Int)>()
+  for i, (before, after) in changes {
+    if pairing.add(Step { at: start + i * 60, before, after }) is some(run) {
+      runs.push(((run.start - start) / 60, (run.end - start) / 60))
+    }
+  }
+
+  runs
+}
+
+fn steps_through(levels: [Watts]) -> List<(Watts, Watts)> {
+  List.filled_by(max(levels.size - 1, 0), i => (levels[i], levels[i + 1]))
+}
+
+fn runs_through(levels: [Watts]) -> List<(Int, Int)> {
+  var pairing = Pairing()
+  pair(edit pairing, steps_through(levels))
+}
+
+fn waiting_after(changes: [(Watts, Watts)]) -> List<Watts> {
+  var pairing = Pairing()
+  _ = pair(edit pairing, changes)
+  pairing.waiting.map(on => on.watts)
+}
+
+test "runs may nest or overlap" {
+  expect runs_through([50, 150, 2150, 150, 50]) == [(1, 2), (0, 3)]
+  expect runs_through([50, 150, 2150, 2050, 50]) == [(0, 2), (1, 3)]
+  expect runs_through([50, 2050, 2150, 150, 50]) == [(0, 2), (1, 3)]
+}
+
+test "a switch-on may differ from its switch-off by a quarter" {
+  expect runs_through([50, 550, 150]) == [(0, 1)]
+  expect runs_through([50, 551, 151]) == []
+}
+
+test "a fall goes to the switch-on that's clearly closest" {
+  expect runs_through([0, 1000, 2100, 1080]) == [(0, 2)]
+}
+
+test "a fall that fits two switch-ons equally well is paired with neither, and nor is the next" {
+  expect runs_through([0, 1000, 2100, 1050, 0]) == []
+  expect runs_through([0, 1000, 2000, 1000, 0]) == []
+}
+
+test "a switch-on isn't paired twice" { expect runs_through([1000, 1500, 1000, 500]) == [(0, 1)] }
+
+test "a load that goes off along with a larger one stops waiting" {
+  expect waiting_after(steps_through([50, 550, 650, 2650, 550])) == [500]
+}
+
+test "a load that has faded out stops waiting once the house is quiet" {
+  expect waiting_after([(50, 110), (50, 1050), (1050, 50)]) == []
+}
+
+test "a load keeps waiting when small lights that were on before it fade from the level" {
+  expect waiting_after([(50, 1050), (1050, 50), (130, 230), (150, 1150), (1150, 150)]) == [100]
+}
+
+test "a run lasts for a week at most" {
+  extra = each(0, 1)
+  var pairing = Pairing()
+  _ = pairing.add(Step { at: start, before: 0, after: 100 })
+  run = pairing.add(Step { at: start + 7 * 86_400 + extra, before: 100, after: 0 })
+  expect (run is none) == (extra == 1)
+}
+
+test "the oldest switch-on makes way when too many are waiting" {
+  waiting = waiting_after(List.filled_by(65, i => (Watts(0), Watts(100 + i))))
+  expect waiting.size == 64 and waiting[0] == 101
+}
+
+type Hundreds = Int where 0 <= it <= 6
+
+test "no step is in two runs" (levels: [Hundreds]) {
+  runs = runs_through(levels.map(level => Watts(level * 100)))
+  times = runs.map(run => run.0) + runs.map(run => run.1)
+  expect Set.of(times).size == times.size
+}
