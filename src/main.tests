@@ -51,6 +51,21 @@ fn ask(request: Str) -> List<Text> {
 
 fn send_readings(readings: Str) -> Text { send("monitor", "{monitor_token} {readings}") }
 
+// Sends a reading every 20 seconds from `from`, for each level's number of minutes and watts.
+// Returns the time at which the next reading is due.
+fn send_levels(from: Int, levels: [(Int, Int)]) -> Int {
+  var at = from, readings = List<Text>()
+  for (minutes, watts) in levels {
+    for _ in 0..minutes * 3 {
+      readings.push("{at} {watts}")
+      at += 20
+    }
+  }
+
+  for batch in readings.chunks(400) { expect send_readings(batch.join(" ")).starts_with("OK") }
+  at
+}
+
 test "repeated and late readings are confirmed, but not added" {
   with_server(() => {
     expect send_readings("{midnight + 20} 100 {midnight} 100") == "OK 2 {midnight + 20}"
@@ -149,5 +164,43 @@ test "whatever fails, a confirmed reading is kept, and one that's sent again cou
 
     _ = send_readings("{midnight + 10} 720 {midnight + 20} 0")
     expect ask("DAY 2027-02-28")[1] == "total 3Wh 10800J"
+  })
+}
+
+test "similar runs are grouped, and one that fits two groups equally well is unassigned" {
+  with_server(() => {
+    _ = send_levels(midnight, [
+      (1, 0),
+      (3, 1000),
+      (1, 0),
+      (2, 1100),
+      (1, 0),
+      (1, 1050),
+      (1, 0),
+      (3, 1010),
+      (1, 0),
+    ])
+    expect ask("GROUPS")
+      == ["group 1 1005W runs 2 usually 180s #1", "group 2 1100W runs 1 usually 120s #2"]
+    expect ask("RUNS 2027-02-28") == [
+      "run 2027-02-28T00:01:00+00:00 180s 1000W #1",
+      "run 2027-02-28T00:05:00+00:00 120s 1100W #2",
+      "run 2027-02-28T00:08:00+00:00 60s 1050W ?",
+      "run 2027-02-28T00:10:00+00:00 180s 1010W #1",
+    ]
+    expect ask("RUNS 2027-02-27") == [] and ask("RUNS") == []
+  })
+}
+
+test "a run carries on through a restart, but not through the monitor's silence" {
+  with_server(() => {
+    var at = send_levels(midnight, [(1, 50), (1, 550)])
+    power_loss()
+    start([])
+    close("family")
+    sign_in("family")
+    at = send_levels(at, [(1, 50), (1, 550)])
+    _ = send_levels(at + 600, [(1, 550), (1, 50)])
+    expect ask("RUNS 2027-02-28") == ["run 2027-02-28T00:01:00+00:00 60s 500W #1"]
   })
 }

@@ -7,7 +7,7 @@ pub type Rejection =
   | syntax   // An argument is missing, left over or malformed.
 
 // A date of none means today.
-pub type Request = day(time.Date?)
+pub type Request = day(time.Date?) | runs(time.Date?) | groups
 
 pub fn parse(line: [u8]) -> Request fails Rejection {
   text = line.utf8() else fail :unknown
@@ -15,6 +15,8 @@ pub fn parse(line: [u8]) -> Request fails Rejection {
   arguments = (rest else "").trim()
   match command {
     "DAY" => :day(parse_date(arguments))
+    "RUNS" => :runs(parse_date(arguments))
+    "GROUPS" => if arguments.is_empty() { :groups } else { fail :syntax }
     else => fail :unknown
   }
 }

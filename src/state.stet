@@ -1,13 +1,23 @@
 // The saved data, and the one path by which a reading changes it.
 import server/saved_state
 import server/store
+import ./groups { Group, GroupId }
 import ./meter { Minute, Reading }
+import ./pairing { Pairing, Run }
+import ./steps { Detector }
 
 data Hour { minutes: [Minute; 60] = [Minute {}; 60] }
 
+// A run has no group if it was left unassigned.
+pub data SavedRun { run: Run, group: GroupId? }
+
 pub type State {
   pub readonly latest: Reading? = none,
-  hours: store.Table<Int, Hour> = store.Table(),  // by the hour's number since 1970
+  detector: Detector = Detector(),
+  pairing: Pairing = Pairing(),
+  hours: store.Table<Int, Hour> = store.Table(),     // by the hour's number since 1970
+  runs: store.Table<Int, SavedRun> = store.Table(),  // by the time that they ended
+  groups: store.Table<GroupId, Group> = store.Table(),
 }
 
 pub State is store.Tables
@@ -16,6 +26,10 @@ pub State is saved_state.Stored {
   fn rules(before: State, after: State, edit tx: saved_state.Tx) {
     is_in_order = (after.latest?.at else 0) >= (before.latest?.at else 0)
     tx.guard_rule("the latest reading never goes back in time", is_in_order)
+    tx.guard_rule(
+      "a run is never changed or removed",
+      after.runs.all_old_rows(before.runs, _ => false),
+    )
   }
 }
 
@@ -28,16 +42,47 @@ pub fn State.new() -> State { State {} }
 pub fn State.add_readings(edit self, readings: [Reading]) -> Size {
   var added: Size = 0
   for reading in readings.sorted_by(each => each.at) {
-    if @latest is some(previous) {
-      if reading.at <= previous.at { continue }
-      for slice in meter.slices_between(previous, reading) { @add_slice(slice) }
-    }
-
-    @latest = reading
+    if @latest is some(previous) and reading.at <= previous.at { continue }
+    @add_reading(reading)
     added += 1
   }
 
   added
+}
+
+fn State.add_reading(edit self, reading: Reading) {
+  if @latest is some(previous) {
+    for slice in meter.slices_between(previous, reading) { @add_slice(slice) }
+
+    // Anything may have been switched while the monitor was silent.
+    if meter.is_gap(previous, reading) {
+      @detector = Detector()
+      @pairing.give_up()
+    }
+  }
+
+  @latest = reading
+  step = @detector.add(reading) else return
+  run = @pairing.add(step) else return
+  group = @add_to_group(run)
+  @runs.insert(run.end, SavedRun { run, group })
+}
+
+// Returns the run's group, which is a new one if it's unlike any so far.
+fn State.add_to_group(edit self, run: Run) -> GroupId? {
+  match groups.match_run(run, @all_groups().map(group => group.candidate())) {
+    :tie => none
+    :group(id) => {
+      edit group = @groups.get_to_edit(id) else panic("a match is one of the groups")
+      group.add(run)
+      id
+    }
+    :nothing => {
+      id = @groups.size() + 1
+      @groups.insert(id, Group(id, run))
+      id
+    }
+  }
 }
 
 fn State.add_slice(edit self, slice: meter.Slice) {
@@ -45,6 +90,23 @@ fn State.add_slice(edit self, slice: meter.Slice) {
   var hour = @hours.get(number) else Hour {}
   hour.minutes[index] = hour.minutes[index].plus(slice.measured)
   @hours.put(number, hour)
+}
+
+pub fn State.all_groups(self) -> List<Group> { @groups.all().values() }
+
+pub fn State.appliance_of(self, id: GroupId) -> Text {
+  @groups.read(id, group => group.appliance()) else panic("a group is never removed")
+}
+
+// Returns the runs that were on at some time from `start` until `end`, earliest first.
+pub fn State.runs_between(self, start: Int, end: Int) -> List<SavedRun> {
+  var found = List<SavedRun>()
+  for row in @runs.all().after(start).through(end + pairing.max_run_seconds) {
+    saved = row.value()
+    if saved.run.start < end { found.push(saved) }
+  }
+
+  found.sorted_by(saved => saved.run.start)
 }
 
 // Returns each minute from `start` until `end`, whether or not it was measured.

@@ -56,6 +56,8 @@ fn sign_in(edit connection: listener.Connection, tokens: config.Tokens) -> Text?
 fn respond(request: Request, home: Zone) -> Text {
   match request {
     :day(date) => listing(reports.day(database.state(), date else today(home), home))
+    :runs(date) => listing(reports.runs(database.state(), date else today(home), home))
+    :groups => listing(reports.groups(database.state()))
   }
 }
 

@@ -1,0 +1,97 @@
+// Sorts runs into groups of similar power.
+import ./fit
+import ./meter { Watts }
+import ./pairing { Run }
+
+const max_recent_runs = 20
+
+pub type GroupId = Int where it >= 1
+
+pub data Group {
+  id: GroupId,
+  runs: Int,
+  total_watts: Int,           // over all its runs, so that the average can't wander far
+  recent_seconds: List<Int>,  // how long its latest runs lasted
+} where runs >= 1, total_watts >= 0, recent_seconds.size >= 1
+
+pub fn Group.new(id: GroupId, run: Run) -> Group {
+  Group { id, runs: 1, total_watts: run.watts(), recent_seconds: [run.seconds()] }
+}
+
+pub fn Group.add(edit self, run: Run) {
+  @runs += 1
+  @total_watts += run.watts()
+  @recent_seconds = @recent_seconds.last_items(max_recent_runs - 1) + [run.seconds()]
+}
+
+pub fn Group.watts(self) -> Watts { @total_watts / @runs }
+
+pub fn Group.usual_seconds(self) -> Int { @recent_seconds.sorted()[@recent_seconds.size / 2] }
+
+// What the group is called in reports.
+pub fn Group.appliance(self) -> Text { "#{@id}" }
+
+// A group, with the power that a step is compared with.
+pub data Candidate { group: GroupId, appliance: Text, watts: Watts }
+
+pub fn Group.candidate(self) -> Candidate {
+  Candidate { group: @id, appliance: @appliance(), watts: @watts() }
+}
+
+pub type Match = group(GroupId) | tie | nothing
+
+// The claims' own account of the rules in README.md.
+spec fn distance(watts: Int, candidate: Candidate) -> Int { (candidate.watts - watts).abs() }
+
+spec fn fits(watts: Int, candidate: Candidate) -> Bool {
+  distance(watts, candidate) <= max(10, watts * 8 / 100)
+}
+
+spec fn fits_best(watts: Int, candidate: Candidate, all: [Candidate]) -> Bool {
+  fits(watts, candidate) and every other in all {
+    distance(watts, candidate) <= distance(watts, other) + max(5, watts / 100)
+  }
+}
+
+spec fn fits_two(watts: Int, all: [Candidate]) -> Bool {
+  any a in all {
+    any b in all {
+      a.appliance != b.appliance and fits_best(watts, a, all) and fits_best(watts, b, all)
+    }
+  }
+}
+
+fn best_match(watts: Watts, candidates: [Candidate]) -> Match {
+  claim (result is :tie) == fits_two(watts, candidates)
+  claim (result is :nothing) == every candidate in candidates { not fits(watts, candidate) }
+
+  // No appliance is blamed when another is as likely.
+  claim if result is :group(id) {
+    any chosen in candidates {
+      chosen.group == id and fits(watts, chosen) and every other in candidates {
+        if other.appliance != chosen.appliance and fits(watts, other) {
+          distance(watts, other) > distance(watts, chosen) + 5
+        }
+      }
+    }
+  }
+
+  // The tolerance allows for the mains voltage, which moves every load by several percent.
+  tolerance = max(10, watts * 8 / 100)
+  sizes = candidates.map(each => each.watts)
+  closest = candidates.min_by(each => (each.watts - watts).abs()) else return :nothing
+  if not fit.is_best(watts, closest.watts, sizes, tolerance) { return :nothing }
+  has_rival = candidates.any(each => {
+    each.appliance != closest.appliance and fit.is_best(watts, each.watts, sizes, tolerance)
+  })
+
+  if has_rival { :tie } else { :group(closest.group) }
+}
+
+// Returns where a run belongs. It's a tie if either of its steps is.
+pub fn match_run(run: Run, candidates: [Candidate]) -> Match {
+  claim (result is :tie) == (fits_two(run.rise, candidates) or fits_two(run.fall, candidates))
+
+  if best_match(max(run.rise, run.fall), candidates) is :tie { return :tie }
+  best_match(run.watts(), candidates)
+}

@@ -1,0 +1,43 @@
+fn candidates_of(powers: [Watts]) -> List<Candidate> {
+  List.filled_by(powers.size, i => Candidate {
+    group: i + 1,
+    appliance: "#{i + 1}",
+    watts: powers[i],
+  })
+}
+
+fn run_of(rise: Watts, fall: Watts, seconds: Int = 60) -> Run {
+  Run { start: 1_800_000_000, end: 1_800_000_000 + seconds, rise, fall }
+}
+
+test "a step fits a group within 10 W or 8%" {
+  expect best_match(100, []) == :nothing
+  expect best_match(100, candidates_of([2000, 110])) == :group(2)
+  expect best_match(100, candidates_of([2000, 111])) == :nothing
+  expect best_match(2000, candidates_of([1840])) == :group(1)
+  expect best_match(2000, candidates_of([1839])) == :nothing
+}
+
+test "a step that fits two groups equally well goes to neither, whatever their order" {
+  powers: List<Watts> = each([1000, 1100], [1100, 1000], [1100, 40, 1000])
+  expect best_match(each(1045, 1050, 1055), candidates_of(powers)) == :tie
+}
+
+test "a step that fits two groups goes to the one that's clearly closer" {
+  expect best_match(1044, candidates_of([1000, 1100])) == :group(1)
+  expect best_match(1056, candidates_of([1000, 1100])) == :group(2)
+}
+
+test "a run is grouped by its smaller step, unless either step is a tie" {
+  candidates = candidates_of([1000, 1100])
+  expect match_run(run_of(1100, 1000), candidates) == :group(1)
+  expect match_run(run_of(1050, 1000), candidates) == :tie
+  expect match_run(run_of(1100, 1050), candidates) == :tie
+}
+
+test "a group has the average power of all its runs, and the median length of the latest" {
+  var group = Group(1, run_of(130, 100, seconds: 9000))
+  for _ in 1..30 { group.add(run_of(130, 100, seconds: 9000)) }
+  for _ in 0..15 { group.add(run_of(106, 109, seconds: 600)) }
+  expect group.watts() == 102 and group.usual_seconds() == 600
+}
