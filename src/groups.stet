@@ -7,8 +7,16 @@ const max_recent_runs = 20
 
 pub type GroupId = Int where it >= 1
 
+// Reports use "#" for a group with no name, and "?" for no group.
+pub type Name = Text
+  where 1 <= it.size <= 100
+    and not it.starts_with("#")
+    and not it.starts_with("?")
+    and not it.chars.any(c => c.is_unsafe_to_print())
+
 pub data Group {
   id: GroupId,
+  name: Name? = none,
   runs: Int,
   total_watts: Int,           // over all its runs, so that the average can't wander far
   recent_seconds: List<Int>,  // how long its latest runs lasted
@@ -28,8 +36,8 @@ pub fn Group.watts(self) -> Watts { @total_watts / @runs }
 
 pub fn Group.usual_seconds(self) -> Int { @recent_seconds.sorted()[@recent_seconds.size / 2] }
 
-// What the group is called in reports.
-pub fn Group.appliance(self) -> Text { "#{@id}" }
+// Groups that have the same name are one appliance, such as a washer's heater and its motor.
+pub fn Group.appliance(self) -> Text { @name else "#{@id}" }
 
 // A group, with the power that a step is compared with.
 pub data Candidate { group: GroupId, appliance: Text, watts: Watts }

@@ -29,6 +29,10 @@ fn main() {
   options = cli.read<Options>("meter")
   monitor_token = read_monitor_token()
   tokens = config.tokens_from_env("TOKENS")
+  if not tokens.has("family") {
+    fail settings.invalid("TOKENS", "has to have a token for family")
+  }
+
   home = find_zone(options.zone)
   data: Path = options.data?.path() else "data"
   with saved_state.Store = database.open_in(data) {

@@ -204,3 +204,64 @@ test "a run carries on through a restart, but not through the monitor's silence"
     expect ask("RUNS 2027-02-28") == ["run 2027-02-28T00:01:00+00:00 60s 500W #1"]
   })
 }
+
+const two_loads: List<(Int, Int)> = [(1, 0), (3, 1000), (1, 0), (2, 1100), (1, 0)]
+
+fn names() -> List<Text> {
+  ask("GROUPS").map(line => line.words().list()[7..].join(" "))
+}
+
+test "the family names groups, and a guest can only read" {
+  with_server(() => {
+    _ = send_levels(midnight, two_loads)
+    expect ask("NAME 1  Électric   Kettle\r") == [] and ask("NAME #2 iron") == []
+    expect ask("RUNS 2027-02-28")[0].ends_with("1000W électric kettle")
+
+    sign_in("guest")
+    for request in ["NAME 1 mine", "UNNAME 1"] { expect send("guest", request) == "ERR denied" }
+    expect send("guest", "GROUPS").ends_with("iron")
+    expect ask("UNNAME 2") == [] and names() == ["électric kettle", "#2"]
+  })
+}
+
+test "a name has to be printable and unlike a report's own marks, and its group has to exist" {
+  with_server(() => {
+    _ = send_levels(midnight, two_loads)
+    for name in ["", "#2", "?", "a\u{1b}[2J", "a\u{2028}b", "x".repeat(101)] {
+      expect send("family", "NAME 1 {name}") == "ERR syntax"
+    }
+
+    for id in [-1, 0, 3] { expect send("family", "NAME {id} kettle") == "ERR missing" }
+    expect send("family", "UNNAME 1 2") == "ERR syntax" and names() == ["#1", "#2"]
+  })
+}
+
+test "a step between two groups of one appliance isn't a tie" {
+  with_server(() => {
+    at = send_levels(midnight, two_loads)
+    expect ask("NAME 1 oven") == [] and ask("NAME 2 Oven") == []
+    _ = send_levels(at, [(1, 1050), (1, 0)])
+    expect ask("RUNS 2027-02-28")[2].ends_with("1050W oven")
+  })
+}
+
+test "a name and a run that reach one group at the same time are both kept" {
+  with_server(() => {
+    at = send_levels(midnight, two_loads)
+    _ = simulate(
+      only: [],
+      () => tasks.all(() => ask("NAME 1 kettle"), () => send_levels(at, two_loads)),
+    )
+    expect ask("GROUPS")[0] == "group 1 1000W runs 2 usually 180s kettle"
+  })
+}
+
+test "whatever fails, a confirmed name is kept" {
+  with_server(() => {
+    _ = send_levels(midnight, two_loads)
+    reply = simulate(() => send("family", "NAME 1 kettle"))
+    close("family")
+    sign_in("family")
+    expect names() == ["kettle", "#2"] or (reply != "OK 0" and names() == ["#1", "#2"])
+  })
+}

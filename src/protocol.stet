@@ -1,13 +1,18 @@
 // Parses a reader's line into a request. README.md lists the commands.
 import time
+import unicode
+import ./groups { GroupId, Name }
 
 // The client is sent "ERR" and the case's name.
 pub type Rejection =
   | unknown  // There's no such command.
   | syntax   // An argument is missing, left over or malformed.
+  | denied   // Only the family may do that.
+  | missing  // There's no such group.
+  | down     // The change couldn't be confirmed, and may or may not have been saved.
 
 // A date of none means today.
-pub type Request = day(time.Date?) | runs(time.Date?) | groups
+pub type Request = day(time.Date?) | runs(time.Date?) | groups | set_name(GroupId, Name?)
 
 pub fn parse(line: [u8]) -> Request fails Rejection {
   text = line.utf8() else fail :unknown
@@ -17,6 +22,11 @@ pub fn parse(line: [u8]) -> Request fails Rejection {
     "DAY" => :day(parse_date(arguments))
     "RUNS" => :runs(parse_date(arguments))
     "GROUPS" => if arguments.is_empty() { :groups } else { fail :syntax }
+    "NAME" => {
+      (id, name) = arguments.cut(' ')
+      :set_name(parse_group(id), parse_name(name else ""))
+    }
+    "UNNAME" => :set_name(parse_group(arguments), none)
     else => fail :unknown
   }
 }
@@ -25,4 +35,14 @@ fn parse_date(text: Str) -> time.Date? fails Rejection {
   if text.is_empty() { return none }
   date = time.Date.parse(text) else fail :syntax
   date
+}
+
+// A group is written as 3, or as #3 as it is in reports.
+fn parse_group(text: Str) -> GroupId fails Rejection {
+  GroupId.of(text.trim_prefix("#").to_int() else fail :syntax) else fail :missing
+}
+
+// Case and spacing are dropped, so that "Washing  Machine" and "washing machine" are one appliance.
+fn parse_name(text: Str) -> Name fails Rejection {
+  Name.of(unicode.name_key(text.words().list().join(" "))) else fail :syntax
 }

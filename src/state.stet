@@ -1,7 +1,7 @@
 // The saved data, and the one path by which a reading changes it.
 import server/saved_state
 import server/store
-import ./groups { Group, GroupId }
+import ./groups { Group, GroupId, Name }
 import ./meter { Minute, Reading }
 import ./pairing { Pairing, Run }
 import ./steps { Detector }
@@ -90,6 +90,11 @@ fn State.add_slice(edit self, slice: meter.Slice) {
   var hour = @hours.get(number) else Hour {}
   hour.minutes[index] = hour.minutes[index].plus(slice.measured)
   @hours.put(number, hour)
+}
+
+// Returns false if there's no such group.
+pub fn State.set_name(edit self, id: GroupId, name: Name?) -> Bool {
+  @groups.update(id, group => { group.name = name })
 }
 
 pub fn State.all_groups(self) -> List<Group> { @groups.all().values() }

@@ -5,7 +5,9 @@ import zone { Zone }
 import server/auth_throttle
 import server/config
 import server/listener
-import ./protocol { Request }
+import server/rules
+import ./groups { GroupId, Name }
+import ./protocol { Rejection, Request }
 import ./reports
 import ./state { database }
 
@@ -19,11 +21,11 @@ pub const options: listener.Options = listener.Options {
 }
 
 pub fn handle_connection(edit connection: listener.Connection, tokens: config.Tokens, home: Zone) {
-  _ = sign_in(edit connection, tokens) else return
+  reader = sign_in(edit connection, tokens) else return
   loop {
     connection.mark_idle()  // A shutdown doesn't wait for a connection that is between requests.
     line = connection.read_line(max_line_size)
-    request = protocol.parse(line) catch reason {
+    reply = respond(protocol.parse(line), reader, home) catch reason {
       connection.send("ERR {reason.name}\n")
 
       // The client may be speaking another protocol, so its later lines mustn't run as commands.
@@ -31,7 +33,7 @@ pub fn handle_connection(edit connection: listener.Connection, tokens: config.To
       continue
     }
 
-    connection.send(respond(request, home))
+    connection.send(listing(reply))
   }
 }
 
@@ -53,12 +55,29 @@ fn sign_in(edit connection: listener.Connection, tokens: config.Tokens) -> Text?
   if outcome is :valid(name) { name } else { none }
 }
 
-fn respond(request: Request, home: Zone) -> Text {
+// Returns the lines of the reply. `reader` is the name that goes with the client's token.
+fn respond(request: Request, reader: Str, home: Zone) -> List<Text> fails Rejection {
+  claim if reader != "family" { save_name never called }
+
   match request {
-    :day(date) => listing(reports.day(database.state(), date else today(home), home))
-    :runs(date) => listing(reports.runs(database.state(), date else today(home), home))
-    :groups => listing(reports.groups(database.state()))
+    :day(date) => reports.day(database.state(), date else today(home), home)
+    :runs(date) => reports.runs(database.state(), date else today(home), home)
+    :groups => reports.groups(database.state())
+    :set_name(id, name) => {
+      if reader != "family" { fail :denied }
+      save_name(id, name)
+      []
+    }
   }
+}
+
+fn save_name(id: GroupId, name: Name?) fails Rejection {
+  exists = database.change(rules.no_caller(), (state, _) => state.set_name(id, name)) catch e {
+    Log.line("can't save a name: {e}")
+    fail :down
+  }
+
+  if not exists { fail :missing }
 }
 
 fn today(home: Zone) -> time.Date { home.to_local(Clock.now()).date }
