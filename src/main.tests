@@ -116,8 +116,10 @@ test "a day begins at the house's midnight, and is shorter when the clocks go fo
   with_server_in("America/New_York", () => {
     local_midnight = midnight + 5 * 3600
     _ = send_readings("{local_midnight - 40} 900 {local_midnight + 80} 0")
-    expect ask("DAY 2027-02-27") == ["day 2027-02-27 measured 40s of 86400s", "total 10Wh 36000J"]
-    expect ask("DAY 2027-02-28") == ["day 2027-02-28 measured 80s of 86400s", "total 20Wh 72000J"]
+    expect ask("DAY 2027-02-27")[..2]
+      == ["day 2027-02-27 measured 40s of 86400s", "total 10Wh 36000J"]
+    expect ask("DAY 2027-02-28")[..2]
+      == ["day 2027-02-28 measured 80s of 86400s", "total 20Wh 72000J"]
     expect ask("DAY")[0] == "day 2027-03-01 measured 0s of 86400s"
     expect ask("DAY 2026-03-08")[0] == "day 2026-03-08 measured 0s of 82800s"
     for date in ["0000-01-01", "9999-12-31"] { expect ask("DAY {date}")[1] == "total 0Wh 0J" }
@@ -263,5 +265,37 @@ test "whatever fails, a confirmed name is kept" {
     close("family")
     sign_in("family")
     expect names() == ["kettle", "#2"] or (reply != "OK 0" and names() == ["#1", "#2"])
+  })
+}
+
+test "a day's report splits a run at midnight, joins groups of one name, and doesn't explain a tie" {
+  with_server(() => {
+    _ = send_levels(midnight - 240, [
+      (1, 60),
+      (6, 1060),
+      (1, 60),
+      (6, 1160),
+      (1, 60),
+      (6, 1110),
+      (1, 60),
+    ])
+    expect ask("DAY 2027-02-27")[1..] == [
+      "total 54Wh 194400J",
+      "appliance 50Wh 180000J #1",
+      "background 4Wh 14400J 60W",
+      "unexplained 0Wh 0J",
+    ]
+    expect ask("DAY 2027-02-28") == [
+      "day 2027-02-28 measured 1060s of 86400s",
+      "total 282Wh 1017600J",
+      "appliance 110Wh 396000J #2",
+      "appliance 50Wh 180000J #1",
+      "background 17Wh 63600J 60W",
+      "unexplained 105Wh 378000J",
+    ]
+
+    expect ask("NAME 1 oven") == [] and ask("NAME 2 oven") == []
+    expect ask("DAY 2027-02-28")[2..4]
+      == ["appliance 160Wh 576000J oven", "background 17Wh 63600J 60W"]
   })
 }

@@ -1,6 +1,7 @@
 // Writes the lines that readers are sent. Nothing here waits or changes the state.
 import time
 import zone { Zone }
+import ./energy { Amount, AssignedRun }
 import ./meter { UnixTime }
 import ./state { State }
 
@@ -17,12 +18,26 @@ fn bounds_of(date: time.Date, home: Zone) -> (Int, Int) {
 pub fn day(state: State, date: time.Date, home: Zone) -> List<Text> {
   (start, end) = bounds_of(date, home)
   minutes = state.minutes_between(start, end)
-  total = minutes.sum(minute => minute.joules)
-  [
+  assigned = state.runs_between(start, end).filter_map(saved => {
+    saved.group.map(id => AssignedRun { appliance: state.appliance_of(id), run: saved.run })
+  })
+
+  parts = energy.break_down(start, minutes, assigned)
+
+  var lines: List<Text> = [
     "day {date} measured {minutes.sum(minute => minute.seconds)}s of {end - start}s",
-    "total {total / 3600}Wh {total}J",
+    "total {in_units(parts.total)}",
   ]
+  for share in parts.shares {
+    lines.push("appliance {in_units(share.amount)} {share.appliance}")
+  }
+
+  lines.push("background {in_units(parts.background)} {parts.background_watts}W")
+  lines.push("unexplained {in_units(parts.unexplained)}")
+  lines
 }
+
+fn in_units(amount: Amount) -> Text { "{amount.watt_hours}Wh {amount.joules}J" }
 
 pub fn runs(state: State, date: time.Date, home: Zone) -> List<Text> {
   (start, end) = bounds_of(date, home)

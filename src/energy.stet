@@ -1,0 +1,160 @@
+// Divides a day's measured energy among the appliances, the background and an unexplained rest.
+import ./meter { Minute }
+import ./pairing { Run }
+
+pub data AssignedRun { appliance: Text, run: Run }
+
+// `watt_hours` is `joules` rounded up or down, whichever makes the day's amounts add up.
+pub data Amount { joules: Int, watt_hours: Int }
+  where joules >= 0, joules / 3600 <= watt_hours <= joules.ceil_div(3600)
+
+pub data Share { appliance: Text, amount: Amount }
+
+pub data Breakdown {
+  total: Amount,
+  shares: List<Share>,  // largest first
+  background: Amount,
+  background_watts: Int,
+  unexplained: Amount,
+}
+
+// The most that a run could have used from `start` until `end`.
+spec fn most_used(run: Run, start: Int, end: Int) -> Int {
+  min(run.rise, run.fall) * max(min(run.end, end) - max(run.start, start), 0)
+}
+
+spec fn most_used_by(appliance: Str, runs: [AssignedRun], start: Int, end: Int) -> Int {
+  runs.sum(each => if each.appliance == appliance { most_used(each.run, start, end) } else { 0 })
+}
+
+spec fn joules_in(minutes: [Minute]) -> Int { minutes.sum(minute => minute.joules) }
+
+// `minutes` is the day, which begins at `start`. Each part is taken out of the energy that was
+// measured in the same minute, so a wrong guess about a run can't use up the rest of the day.
+pub fn break_down(start: Int, minutes: [Minute], runs: [AssignedRun]) -> Breakdown {
+  claim result.total.joules == minutes.sum(minute => minute.joules)
+  claim result.total.joules
+    == result.shares.sum(share => share.amount.joules)
+      + result.background.joules
+      + result.unexplained.joules
+  claim result.total.watt_hours
+    == result.shares.sum(share => share.amount.watt_hours)
+      + result.background.watt_hours
+      + result.unexplained.watt_hours
+
+  // No appliance is blamed for more than its runs could have used that day.
+  claim every share in result.shares {
+    share.amount.joules <= most_used_by(share.appliance, runs, start, start + 60 * minutes.size)
+  }
+
+  var left = copy minutes
+  used = take_appliances(edit left, start, runs)
+  background_watts = constant_watts(left)
+  background = take_background(edit left, background_watts)
+  unexplained = left.sum(minute => minute.joules)
+
+  shares = shares_of(used)
+  listed = shares.sum(share => share.amount.joules)
+  Breakdown {
+    total: amount_after(0, minutes.sum(minute => minute.joules)),
+    shares,
+    background: amount_after(listed, background),
+    background_watts,
+    unexplained: amount_after(listed + background, unexplained),
+  }
+}
+
+// Returns each appliance's joules. Where a minute has too little for all its runs, the first is
+// served first.
+fn take_appliances(edit left: List<Minute>, start: Int, runs: [AssignedRun]) -> Map<Text, Int> {
+  claim left.size == old left.size
+    and joules_in(left) + result.values().sum() == joules_in(old left)
+  claim every appliance, joules in result {
+    0 <= joules <= most_used_by(appliance, runs, start, start + 60 * left.size)
+  }
+
+  var used = Map<Text, Int>()
+  for at, assigned in runs {
+    invariant left.size == old left.size
+      and joules_in(left) + used.values().sum() == joules_in(old left)
+    invariant every appliance: Text {
+      0
+        <= (used.get(appliance) else 0)
+        <= most_used_by(appliance, runs[..at], start, start + 60 * left.size)
+    }
+
+    joules = take_run(edit left, start, assigned.run)
+    used[assigned.appliance] = (used.get(assigned.appliance) else 0) + joules
+  }
+
+  used
+}
+
+fn take_run(edit left: List<Minute>, start: Int, run: Run) -> Int {
+  claim left.size == old left.size and joules_in(left) + result == joules_in(old left)
+  claim 0 <= result <= most_used(run, start, start + 60 * left.size)
+
+  var joules = 0, from = max(run.start, start)
+  end = min(run.end, start + 60 * left.size)
+  while from < end {
+    invariant max(run.start, start) <= from <= max(max(run.start, start), end)
+    invariant 0 <= joules <= run.watts() * (from - max(run.start, start))
+
+    index = (from - start) / 60
+    until = min(start + 60 * (index + 1), end)
+    joules += take_up_to(edit left[index], run.watts() * (until - from))
+    from = until
+  }
+
+  joules
+}
+
+// Returns the power that 95% of the measured minutes reach. The very lowest would be at the mercy
+// of one bad reading.
+fn constant_watts(minutes: [Minute]) -> Int {
+  powers = minutes.filter(each => each.seconds > 0).map(each => each.joules / each.seconds).sorted()
+  if powers.is_empty() { 0 } else { powers[powers.size / 20] }
+}
+
+fn take_background(edit left: List<Minute>, watts: Int) -> Int {
+  claim joules_in(left) + result == joules_in(old left)
+
+  var joules = 0
+  for index in 0..left.size {
+    joules += take_up_to(edit left[index], watts * left[index].seconds)
+  }
+
+  joules
+}
+
+fn take_up_to(edit minute: Minute, wanted: Int) -> Int {
+  require wanted >= 0
+
+  taken = min(wanted, minute.joules)
+  minute.joules -= taken
+  taken
+}
+
+fn shares_of(used: Map<Text, Int>) -> List<Share> {
+  claim result.sum(share => share.amount.joules) == used.values().sum()
+  claim result.sum(share => share.amount.watt_hours) == used.values().sum() / 3600
+  claim every share in result { used.get(share.appliance) == share.amount.joules }
+
+  var shares = List<Share>(), listed = 0
+  for appliance, joules in used {
+    invariant listed == shares.sum(share => share.amount.joules)
+    invariant listed / 3600 == shares.sum(share => share.amount.watt_hours)
+
+    shares.push(Share { appliance, amount: amount_after(listed, joules) })
+    listed += joules
+  }
+
+  shares.sorted_by(share => -share.amount.joules)
+}
+
+// Rounds the running total and not each amount, so that no watt-hour is lost between the lines.
+fn amount_after(listed: Int, joules: Int) -> Amount {
+  require listed >= 0, joules >= 0
+
+  Amount { joules, watt_hours: (listed + joules) / 3600 - listed / 3600 }
+}
