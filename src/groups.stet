@@ -5,6 +5,11 @@ import ./pairing { Run }
 
 const max_recent_runs = 20
 
+// A group's habits are known after this many runs. Until then, as for a load that has no group, a
+// run is unusual only after `default_limit_seconds`.
+const runs_to_learn = 5
+pub const default_limit_seconds = 6 * 3600
+
 pub type GroupId = Int where it >= 1
 
 // Reports use "#" for a group with no name, and "?" for no group.
@@ -19,22 +24,37 @@ pub data Group {
   name: Name? = none,
   runs: Int,
   total_watts: Int,           // over all its runs, so that the average can't wander far
+  total_rise: Int,            // the same for its switch-ons alone
   recent_seconds: List<Int>,  // how long its latest runs lasted
-} where runs >= 1, total_watts >= 0, recent_seconds.size >= 1
+} where runs >= 1, total_watts >= 0, total_rise >= 0, recent_seconds.size >= 1
 
 pub fn Group.new(id: GroupId, run: Run) -> Group {
-  Group { id, runs: 1, total_watts: run.watts(), recent_seconds: [run.seconds()] }
+  Group {
+    id,
+    runs: 1,
+    total_watts: run.watts(),
+    total_rise: run.rise,
+    recent_seconds: [run.seconds()],
+  }
 }
 
 pub fn Group.add(edit self, run: Run) {
   @runs += 1
   @total_watts += run.watts()
+  @total_rise += run.rise
   @recent_seconds = @recent_seconds.last_items(max_recent_runs - 1) + [run.seconds()]
 }
 
 pub fn Group.watts(self) -> Watts { @total_watts / @runs }
 
 pub fn Group.usual_seconds(self) -> Int { @recent_seconds.sorted()[@recent_seconds.size / 2] }
+
+// A run is unusually long once it has lasted for more than this. It's based on the 90th percentile,
+// so that one forgotten oven doesn't hide the next.
+pub fn Group.limit_seconds(self) -> Int {
+  long = @recent_seconds.sorted()[@recent_seconds.size * 9 / 10]
+  max(2 * long, if @runs >= runs_to_learn { long + 300 } else { default_limit_seconds })
+}
 
 // Groups that have the same name are one appliance, such as a washer's heater and its motor.
 pub fn Group.appliance(self) -> Text { @name else "#{@id}" }
@@ -44,6 +64,11 @@ pub data Candidate { group: GroupId, appliance: Text, watts: Watts }
 
 pub fn Group.candidate(self) -> Candidate {
   Candidate { group: @id, appliance: @appliance(), watts: @watts() }
+}
+
+// A load that's still on has shown only its switch-on, which may be well above its running power.
+pub fn Group.rise_candidate(self) -> Candidate {
+  Candidate { ..@candidate(), watts: @total_rise / @runs }
 }
 
 pub type Match = group(GroupId) | tie | nothing
@@ -69,7 +94,7 @@ spec fn fits_two(watts: Int, all: [Candidate]) -> Bool {
   }
 }
 
-fn best_match(watts: Watts, candidates: [Candidate]) -> Match {
+pub fn best_match(watts: Watts, candidates: [Candidate]) -> Match {
   claim (result is :tie) == fits_two(watts, candidates)
   claim (result is :nothing) == every candidate in candidates { not fits(watts, candidate) }
 

@@ -41,3 +41,20 @@ test "a group has the average power of all its runs, and the median length of th
   for _ in 0..15 { group.add(run_of(106, 109, seconds: 600)) }
   expect group.watts() == 102 and group.usual_seconds() == 600
 }
+
+fn limit_after(lengths: [Int]) -> Int {
+  var group = Group(1, run_of(100, 100, lengths[0]))
+  for seconds in lengths[1..] { group.add(run_of(100, 100, seconds)) }
+  group.limit_seconds()
+}
+
+test "the limit is twice a long run and at least five minutes more, once a group has five runs" {
+  expect limit_after([600, 600, 900, 600]) == 6 * 3600
+  expect limit_after([8 * 3600]) == 16 * 3600
+  expect limit_after([600, 600, 900, 600, 600]) == 1800
+  expect limit_after(List.filled(5, 60)) == 360
+}
+
+test "one very long run doesn't raise the limit of a group with a history" {
+  expect limit_after(List.filled(19, 600) + [50_000]) == 1200
+}

@@ -1,7 +1,8 @@
 // These tests run the real main on a simulated network, disk and clock. The clock starts on
 // 2027-03-01, at 09:00 UTC.
 import server/scenarios {
-  checkpoint, close, power_loss, send_sigterm, set_disk_fault, start, udp_connect_to, write_bytes,
+  checkpoint, close, power_loss, send_sigterm, set_disk_fault, start, udp_connect_to, wait,
+  write_bytes,
 }
 
 with scenarios
@@ -297,5 +298,47 @@ test "a day's report splits a run at midnight, joins groups of one name, and doe
     expect ask("NAME 1 oven") == [] and ask("NAME 2 oven") == []
     expect ask("DAY 2027-02-28")[2..4]
       == ["appliance 160Wh 576000J oven", "background 17Wh 63600J 60W"]
+  })
+}
+
+test "a freezer that doesn't stop becomes overdue, and is known by its larger switch-on" {
+  with_server(() => {
+    expect ask("NOW") == []
+    var at = send_levels(midnight, [(1, 50)])
+    for _ in 0..5 {
+      at = send_levels(at, [(2, 170), (2, 160), (6, 150), (10, 50)])
+    }
+
+    expect ask("NAME 1 freezer") == []
+    expect ask("NOW") == ["reading 2027-02-28T01:40:40+00:00 50W stale"]
+
+    at = send_levels(at, [(2, 170), (2, 160), (15, 150), (1, 2150)])
+    _ = send_readings("{at} 2150")
+    expect ask("NOW")[1..] == [
+      "running 2027-02-28T01:41:00+00:00 1200s 120W limit 1200s freezer",
+      "running 2027-02-28T02:00:00+00:00 60s 2000W limit 21600s ?",
+    ]
+    _ = send_readings("{at + 1} 2150")
+    expect ask("NOW")[1] == "overdue 2027-02-28T01:41:00+00:00 1201s 120W limit 1200s freezer"
+
+    _ = send_levels(at + 20, [(1, 50)])
+    expect ask("NOW").size == 1
+  })
+}
+
+test "a load that's on and fits two appliances equally well is neither of them" {
+  with_server(() => {
+    _ = send_levels(midnight, two_loads + [(1, 1050)])
+    expect ask("NOW")[1] == "running 2027-02-28T00:08:00+00:00 40s 1050W limit 21600s ?"
+  })
+}
+
+test "a reading is live for two minutes" {
+  with_server(() => {
+    _ = send_readings("{checkpoint().at / 1000} 70")
+    wait(110s)
+    expect ask("NOW")[0].ends_with("70W live")
+    wait(20s)
+    expect ask("NOW")[0].ends_with("70W stale")
   })
 }

@@ -1,7 +1,7 @@
 // Pairs each switch-on with a plausible switch-off.
 import server/store
 import ./fit
-import ./meter { UnixTime, Watts }
+import ./meter { Reading, UnixTime, Watts }
 import ./steps { Step }
 
 // A load that stays on for longer than this is part of the background.
@@ -81,6 +81,11 @@ pub fn Pairing.give_up(edit self) {
   }
 
   @waiting.clear()
+}
+
+// Returns the switch-ons that seem to be still on at this reading, oldest first.
+pub fn Pairing.still_on(self, latest: Reading) -> List<SwitchOn> {
+  @waiting.filter(on => not on.has_expired(latest.at) and not on.is_ruled_out_by(latest.watts))
 }
 
 fn best_matches(waiting: [SwitchOn], fall: Watts) -> List<SwitchOn> {

@@ -12,7 +12,7 @@ pub type Rejection =
   | down     // The change couldn't be confirmed, and may or may not have been saved.
 
 // A date of none means today.
-pub type Request = day(time.Date?) | runs(time.Date?) | groups | set_name(GroupId, Name?)
+pub type Request = day(time.Date?) | runs(time.Date?) | groups | now | set_name(GroupId, Name?)
 
 pub fn parse(line: [u8]) -> Request fails Rejection {
   text = line.utf8() else fail :unknown
@@ -22,6 +22,7 @@ pub fn parse(line: [u8]) -> Request fails Rejection {
     "DAY" => :day(parse_date(arguments))
     "RUNS" => :runs(parse_date(arguments))
     "GROUPS" => if arguments.is_empty() { :groups } else { fail :syntax }
+    "NOW" => if arguments.is_empty() { :now } else { fail :syntax }
     "NAME" => {
       (id, name) = arguments.cut(' ')
       :set_name(parse_group(id), parse_name(name else ""))

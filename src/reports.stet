@@ -2,6 +2,7 @@
 import time
 import zone { Zone }
 import ./energy { Amount, AssignedRun }
+import ./groups { default_limit_seconds }
 import ./meter { UnixTime }
 import ./state { State }
 
@@ -19,7 +20,7 @@ pub fn day(state: State, date: time.Date, home: Zone) -> List<Text> {
   (start, end) = bounds_of(date, home)
   minutes = state.minutes_between(start, end)
   assigned = state.runs_between(start, end).filter_map(saved => {
-    saved.group.map(id => AssignedRun { appliance: state.appliance_of(id), run: saved.run })
+    saved.group.map(id => AssignedRun { appliance: state.group(id).appliance(), run: saved.run })
   })
 
   parts = energy.break_down(start, minutes, assigned)
@@ -43,15 +44,33 @@ pub fn runs(state: State, date: time.Date, home: Zone) -> List<Text> {
   (start, end) = bounds_of(date, home)
   state.runs_between(start, end).map(saved => {
     run = saved.run
-    appliance = saved.group.map(id => state.appliance_of(id)) else unassigned
+    appliance = saved.group.map(id => state.group(id).appliance()) else unassigned
     "run {local_time(run.start, home)} {run.seconds()}s {run.watts()}W {appliance}"
   })
 }
 
-pub fn groups(state: State) -> List<Text> {
+pub fn group_list(state: State) -> List<Text> {
   state.all_groups().map(group => {
     "group {group.id} {group.watts()}W runs {group.runs} usually {group.usual_seconds()}s {group.appliance()}"
   })
+}
+
+// Loads are timed up to the latest reading, since nothing is known after it.
+pub fn now(state: State, clock: Moment, home: Zone) -> List<Text> {
+  latest = state.latest else return []
+  freshness = if clock.seconds() - latest.at > meter.max_gap_seconds { "stale" } else { "live" }
+  var lines: List<Text> = ["reading {local_time(latest.at, home)} {latest.watts}W {freshness}"]
+  for load in state.running() {
+    seconds = latest.at - load.on.at
+    limit = load.group?.limit_seconds() else default_limit_seconds
+    verdict = if seconds > limit { "overdue" } else { "running" }
+    appliance = load.group?.appliance() else unassigned
+    lines.push(
+      "{verdict} {local_time(load.on.at, home)} {seconds}s {load.on.watts}W limit {limit}s {appliance}"
+    )
+  }
+
+  lines
 }
 
 fn local_time(at: UnixTime, home: Zone) -> Text { home.format("%FT%T%:z", Moment.from_seconds(at)) }

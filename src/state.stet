@@ -3,13 +3,16 @@ import server/saved_state
 import server/store
 import ./groups { Group, GroupId, Name }
 import ./meter { Minute, Reading }
-import ./pairing { Pairing, Run }
+import ./pairing { Pairing, Run, SwitchOn }
 import ./steps { Detector }
 
 data Hour { minutes: [Minute; 60] = [Minute {}; 60] }
 
 // A run has no group if it was left unassigned.
 pub data SavedRun { run: Run, group: GroupId? }
+
+// A load that's on now. It has no group if it fits none, or two equally well.
+pub data Running { on: SwitchOn, group: Group? }
 
 pub type State {
   pub readonly latest: Reading? = none,
@@ -99,8 +102,18 @@ pub fn State.set_name(edit self, id: GroupId, name: Name?) -> Bool {
 
 pub fn State.all_groups(self) -> List<Group> { @groups.all().values() }
 
-pub fn State.appliance_of(self, id: GroupId) -> Text {
-  @groups.read(id, group => group.appliance()) else panic("a group is never removed")
+pub fn State.group(self, id: GroupId) -> Group {
+  @groups.get(id) else panic("a group is never removed")
+}
+
+// Returns what was on at the latest reading.
+pub fn State.running(self) -> List<Running> {
+  latest = @latest else return []
+  candidates = @all_groups().map(group => group.rise_candidate())
+  @pairing.still_on(latest).map(on => match groups.best_match(on.watts, candidates) {
+    :group(id) => Running { on, group: @group(id) }
+    :tie | :nothing => Running { on, group: none }
+  })
 }
 
 // Returns the runs that were on at some time from `start` until `end`, earliest first.

@@ -62,7 +62,8 @@ fn respond(request: Request, reader: Str, home: Zone) -> List<Text> fails Reject
   match request {
     :day(date) => reports.day(database.state(), date else today(home), home)
     :runs(date) => reports.runs(database.state(), date else today(home), home)
-    :groups => reports.groups(database.state())
+    :groups => reports.group_list(database.state())
+    :now => reports.now(database.state(), Clock.now(), home)
     :set_name(id, name) => {
       if reader != "family" { fail :denied }
       save_name(id, name)
