@@ -1,0 +1,98 @@
+// Runs a noisy, made-up house through the whole estimator, and compares the reports with the truth.
+import random
+import ./meter { Reading }
+
+const midnight = 1_803_772_800  // 2027-02-28, in UTC
+const background_watts = 140
+
+// Each load stays on, and then off, for its number of seconds, give or take a quarter.
+table Load   | watts: Int | surge: Int | on: Int | off: Int {
+  freezer    | 90         | 500        | 900     | 1800
+  television | 220        | 0          | 5400    | 30_000
+  microwave  | 1200       | 0          | 240     | 20_000
+  kettle     | 2200       | 0          | 180     | 9000
+  shower     | 8500       | 0          | 420     | 35_000
+}
+
+data Cycle { load: Load, start: Int, end: Int }
+
+fn plan_cycles(edit rng: random.Rng, days: Int) -> List<Cycle> {
+  var cycles = List<Cycle>()
+  for load in Load.all {
+    var end = 0
+    while end < days * 86_400 {
+      start = end + load.off * (75 + rng.below(51)) / 100
+      end = start + load.on * (75 + rng.below(51)) / 100
+      cycles.push(Cycle { load, start, end })
+    }
+  }
+
+  cycles
+}
+
+// The monitor reports every five seconds, with up to 4 W of noise, and one reading in 50 is lost.
+fn readings_of(edit rng: random.Rng, cycles: [Cycle], days: Int) -> List<Reading> {
+  var powers = List.filled(days * 86_400 / 5, background_watts)
+  for cycle in cycles {
+    for i in cycle.start.ceil_div(5)..min(cycle.end.ceil_div(5), powers.size) {
+      powers[i] += cycle.load.watts + if i * 5 - cycle.start < 3 { cycle.load.surge } else { 0 }
+    }
+  }
+
+  var readings = List<Reading>()
+  for i, watts in powers {
+    if rng.below(50) > 0 {
+      readings.push(Reading { at: midnight + i * 5, watts: watts + rng.below(9) - 4 })
+    }
+  }
+
+  readings
+}
+
+// Two switches with no steady level between them make one step, so neither run can be found.
+fn stands_apart(cycle: Cycle, all: [Cycle]) -> Bool {
+  switches = all.filter(other => other != cycle).flat_map(other => [other.start, other.end])
+  switches.all(at => (at - cycle.start).abs() > 20 and (at - cycle.end).abs() > 20)
+}
+
+fn joules_in_three_days(cycles: [Cycle]) -> Int {
+  cycles.sum(cycle => cycle.load.watts * max(min(cycle.end, 3 * 86_400) - cycle.start, 0))
+}
+
+fn joules_on(line: Str) -> Int {
+  line.words().get(2)?.trim_suffix("J").to_int()
+    else panic("a report's amounts are in its third word")
+}
+
+test "in a noisy house, each appliance gets most of its energy and hardly any more" {
+  var rng = random.new(each(1, 2, 3)), state = State()
+  cycles = plan_cycles(edit rng, 4)
+  _ = state.add_readings(readings_of(edit rng, cycles, 4))
+
+  // The family recognizes each group by its power.
+  for group in state.all_groups() {
+    load = Load.all.first_where(each => (each.watts - group.watts()).abs() <= each.watts / 10)
+      else continue
+    expect state.set_name(group.id, "{load.name}")
+  }
+
+  var lines = List<Text>()
+  for days in 0..3 {
+    lines.append(
+      day(state, time.date(Moment.from_seconds(midnight + days * 86_400)), Zone.new_utc())
+    )
+  }
+
+  for load in Load.all {
+    own = cycles.filter(each => each.load == load)
+    estimate = lines.filter(line => line.ends_with(load.name)).sum(line => joules_on(line))
+    expect estimate * 100 <= joules_in_three_days(own) * 101
+    expect estimate * 100
+      >= joules_in_three_days(own.filter(each => stands_apart(each, cycles))) * 95
+  }
+
+  for line in lines.filter(each => each.starts_with("background")) {
+    watts = line.words().last()?.trim_suffix("W").to_int() else panic("it ends with its power")
+    expect (watts - background_watts).abs() <= 5
+  }
+}
