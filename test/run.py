@@ -1,0 +1,101 @@
+#!/usr/bin/env python3
+"""Runs the built server on real sockets, with the busiest days that it can be sent.
+
+The test runner starts this in an empty folder, with the program in PROGRAM and a free port in PORT.
+"""
+import datetime
+import os
+import random
+import socket
+import subprocess
+from concurrent.futures import ThreadPoolExecutor
+
+PORT = int(os.environ["PORT"])
+MONITOR_TOKEN = "monitor-0123456789"
+FAMILY_TOKEN = "family-0123456789"
+FIRST_DAY = datetime.date(2024, 1, 1)
+MIDNIGHT = 1_704_067_200
+DAYS = 2
+MAX_DATAGRAM_SIZE = 8192
+
+
+def launch(zone="UTC", monitor_token=MONITOR_TOKEN):
+    address = f"127.0.0.1:{PORT}"
+    return subprocess.Popen(
+        [os.environ["PROGRAM"], "--listen", address, "--monitor", address, "--zone", zone],
+        env={**os.environ, "MONITOR_TOKEN": monitor_token, "TOKENS": f"family:{FAMILY_TOKEN}"},
+        stdout=subprocess.PIPE,
+    )
+
+
+def ask(request):
+    with socket.create_connection(("127.0.0.1", PORT), timeout=60) as connection:
+        connection.sendall(f"AUTH {FAMILY_TOKEN}\n{request}\n".encode())
+        replies = connection.makefile()
+        assert replies.readline() == "OK 0\n"
+        status, count = replies.readline().split()
+        assert status == "OK", count
+        return [replies.readline().split() for _ in range(int(count))]
+
+
+def busiest_powers():
+    """A reading every second, and a step of any size as often as one can be found."""
+    rng = random.Random(1)
+    powers = []
+    while len(powers) <= DAYS * 86_400:
+        powers += [100] * 6 + [100 + int(30 * 3330 ** rng.random())] * 6
+    return powers
+
+
+def send_readings(powers):
+    """Sends full datagrams, and one in ten of them twice."""
+    with socket.socket(type=socket.SOCK_DGRAM) as monitor:
+        monitor.settimeout(60)
+        monitor.connect(("127.0.0.1", PORT))
+        for number, first in enumerate(range(0, len(powers), 450)):
+            batch = powers[first : first + 450]
+            pairs = " ".join(f"{MIDNIGHT + first + i} {watts}" for i, watts in enumerate(batch))
+            datagram = f"{MONITOR_TOKEN} {pairs}".ljust(MAX_DATAGRAM_SIZE).encode()
+            for added in [len(batch), 0] if number % 10 == 0 else [len(batch)]:
+                monitor.send(datagram)
+                latest = MIDNIGHT + first + len(batch) - 1
+                assert monitor.recv(100).decode() == f"OK {added} {latest}\n"
+
+
+def check_day(number, powers):
+    date = FIRST_DAY + datetime.timedelta(days=number)
+    _, total, *parts = ask(f"DAY {date}")
+    assert total[2] == f"{sum(powers[number * 86_400 : (number + 1) * 86_400])}J"
+    for column, unit in [(1, "Wh"), (2, "J")]:
+        amounts = [int(part[column].removesuffix(unit)) for part in parts]
+        assert min(amounts) >= 0 and f"{sum(amounts)}{unit}" == total[column]
+    assert parts[-2][3] == "100W"
+    assert len(ask(f"RUNS {date}")) == 7200
+
+
+def main():
+    for bad_setting in [{"zone": "Mars/Olympus"}, {"monitor_token": "short"}]:
+        assert launch(**bad_setting).wait(60) == 2
+
+    powers = busiest_powers()
+    server = launch()
+    try:
+        assert server.stdout.readline().startswith(b"listening")
+        send_readings(powers)
+        ask("NAME 1 kettle")
+        server.kill()
+        server.wait()
+
+        server = launch()
+        assert server.stdout.readline().startswith(b"listening")
+        assert ask("GROUPS")[0][-1] == "kettle"
+        with ThreadPoolExecutor(20) as readers:
+            list(readers.map(lambda i: check_day(i % DAYS, powers), range(20)))
+
+        server.terminate()
+        assert server.wait(60) == 0
+    finally:
+        server.kill()
+
+
+main()
