@@ -41,6 +41,10 @@ spec fn Pairing.is_spent(self, at: Int) -> Bool {
   at <= @latest_step and every on in @waiting { on.at != at }
 }
 
+spec fn could_end(run: Run, on: SwitchOn) -> Bool {
+  run.end - on.at <= 7 * 86_400 and (on.watts - run.fall).abs() <= max(15, run.fall / 4)
+}
+
 // Takes the next step, and returns the run that it ends, if there is one.
 pub fn Pairing.add(edit self, step: Step) -> Run? {
   require step.at > @latest_step
@@ -56,6 +60,15 @@ pub fn Pairing.add(edit self, step: Step) -> Run? {
 
   claim every at: Int {
     if (old self).is_spent(at) { @is_spent(at) }
+  }
+
+  // A fall is paired only if every other switch-on that it could end is clearly a worse fit.
+  claim if result is some(run) {
+    every other in old @waiting {
+      if other.at != run.start and could_end(run, other) {
+        (other.watts - run.fall).abs() > (run.rise - run.fall).abs() + 5
+      }
+    }
   }
 
   @latest_step = step.at

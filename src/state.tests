@@ -41,3 +41,24 @@ test "whatever arrives, each minute has the energy of its seconds" (sent: [(Seco
 
   expect state.minutes_between(midnight, midnight + 600) == expected
 }
+
+type Hundreds = Int where 0 <= it <= 8
+type Pause = Int where 1 <= it <= 130
+
+test "through any levels and silences, no step is in two runs and no run spans a silence" (
+  levels: [(Hundreds, Pause)],
+) {
+  var state = State(), second = 0, silences = List<Int>()
+  for (level, pause) in levels {
+    if pause > 120 { silences.push(midnight + second) }
+    second += pause
+    _ = state.add_readings([0, 3, 6].map(offset => reading(second + offset, level * 100)))
+    second += 6
+  }
+
+  var steps_seen = Set<Int>()
+  for saved in state.runs_between(midnight, midnight + second) {
+    expect steps_seen.add(saved.run.start) and steps_seen.add(saved.run.end)
+    expect not silences.any(at => saved.run.start <= at < saved.run.end)
+  }
+}
