@@ -20,3 +20,24 @@
 5. An appliance is never blamed for more than its runs could have used.
 6. A reading or a name that the server has confirmed survives a crash.
 7. Only our monitor adds readings, only our readers see them, and only we name the groups.
+
+## Other rules that a user would notice
+- A run gets its energy only once it has ended. Until then that energy is unexplained or background,
+  so an earlier day's parts can still change. Its total doesn't.
+- Where a minute's energy is too little for all of its runs, the one that started first comes first.
+- If the power is unsettled around a step, that time is left outside the run.
+- A switch-on is given up, and makes no run:
+  - when a fall fits it and another switch-on equally well, even if they're of one appliance;
+  - when the monitor is silent for over two minutes;
+  - when the house's level shows that it has gone off with something else, or faded out;
+  - after seven days, when it also leaves `NOW`;
+  - when it's the oldest of 64, and another comes.
+- A run is grouped once, as it ends. One that was unassigned stays so, whatever is named later.
+- A load's limit is twice the 90th percentile of its group's last 20 runs, and at least five minutes
+  more than that percentile. It's at least six hours until the group has five runs, and exactly six
+  hours for a load with no group. Loads are timed up to the latest reading.
+- `NOW` shows a load's switch-on power, which may be above the power that its run is given.
+- A name is saved in lower case, with single spaces. It has at most 100 bytes, all printable, and
+  can't begin with `#` or `?`.
+- A datagram's readings may be in any order. If one of them is bad, none is added.
+- Nothing is ever removed, and single readings aren't kept, only each minute's energy and the runs.
