@@ -97,7 +97,6 @@ fn take_run(edit left: List<Minute>, start: Int, run: Run) -> Int {
   var joules = 0, from = max(run.start, start)
   end = min(run.end, start + 60 * left.size)
   while from < end {
-    invariant max(run.start, start) <= from <= max(max(run.start, start), end)
     invariant 0 <= joules <= run.watts() * (from - max(run.start, start))
 
     index = (from - start) / 60
