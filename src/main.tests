@@ -90,6 +90,22 @@ test "a datagram with any bad reading is refused whole" {
   })
 }
 
+test "a reading may be five minutes ahead of the clock, and no more" {
+  with_server(() => {
+    expect send_readings("{checkpoint().at / 1000 + 302} 100") == "ERR clock"
+    limit = checkpoint().at / 1000 + 300
+    expect send_readings("{limit} 100") == "OK 1 {limit}"
+  })
+}
+
+test "a datagram that's too long gets no reply, and none of it is added" {
+  with_server(() => {
+    datagram = "{monitor_token} {midnight} 100"
+    expect send("monitor", datagram.pad_end(8192)) == ""  // The newline makes it 8,193 bytes.
+    expect send("monitor", datagram.pad_end(8191)) == "OK 1 {midnight}"
+  })
+}
+
 test "a datagram without the monitor's token gets no reply, and adds nothing" {
   with_server(() => {
     for token in ["", "monitor", "{monitor_token}x"] {
@@ -124,6 +140,28 @@ test "a day begins at the house's midnight, and is shorter when the clocks go fo
     expect ask("DAY")[0] == "day 2027-03-01 measured 0s of 86400s"
     expect ask("DAY 2026-03-08")[0] == "day 2026-03-08 measured 0s of 82800s"
     for date in ["0000-01-01", "9999-12-31"] { expect ask("DAY {date}")[1] == "total 0Wh 0J" }
+  })
+}
+
+test "a day has the energy of all its hours, and no others, when the clocks change" {
+  (date, begins, hours) = each(("2026-03-29", 1_774_742_400, 23), ("2026-10-25", 1_792_882_800, 25))
+  with_server_in("Europe/London", () => {
+    // A heater runs in the day's last hour, and another in the next day's first.
+    _ = send_levels(begins - 3600, [
+      (60 * hours + 15, 1000),
+      (30, 3000),
+      (30, 1000),
+      (30, 1500),
+      (15, 1000),
+    ])
+    expect ask("DAY {date}") == [
+      "day {date} measured {3600 * hours}s of {3600 * hours}s",
+      "total {hours + 1}000Wh {(hours + 1) * 3_600_000}J",
+      "appliance 1000Wh 3600000J #1",
+      "background {hours}000Wh {hours * 3_600_000}J 1000W",
+      "unexplained 0Wh 0J",
+    ]
+    expect ask("RUNS {date}") == ["run {date}T23:15:00+0{(25 - hours) / 2}:00 1800s 2000W #1"]
   })
 }
 

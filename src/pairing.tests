@@ -47,6 +47,14 @@ test "a fall that fits two switch-ons equally well is paired with neither, and n
   expect runs_through([0, 1000, 2000, 1000, 0]) == []
 }
 
+test "two switch-ons fit a fall equally well within 5 W, or within 1% of a large one" {
+  expect runs_through([0, 100, 205, 105]) == []
+  expect runs_through([0, 100, 206, 106]) == [(0, 2)]
+  expect runs_through([0, 2000, 4030, 2020]) == []
+  expect runs_through([0, 2000, 4020, 2020]) == []
+  expect runs_through([0, 2000, 4021, 2021]) == [(0, 2)]
+}
+
 test "a switch-on isn't paired twice" { expect runs_through([1000, 1500, 1000, 500]) == [(0, 1)] }
 
 test "a load that goes off along with a larger one stops waiting" {
@@ -67,6 +75,13 @@ test "a run lasts for a week at most" {
   _ = pairing.add(Step { at: start, before: 0, after: 100 })
   run = pairing.add(Step { at: start + 7 * 86_400 + extra, before: 100, after: 0 })
   expect (run is none) == (extra == 1)
+}
+
+test "a load counts as on for a week at most" {
+  extra = each(0, 1)
+  var pairing = Pairing()
+  _ = pairing.add(Step { at: start, before: 0, after: 100 })
+  expect pairing.still_on(Reading { at: start + 7 * 86_400 + extra, watts: 100 }).size == 1 - extra
 }
 
 test "the oldest switch-on makes way when too many are waiting" {

@@ -20,6 +20,43 @@ test "a silence of over two minutes isn't measured" {
     == [600, 600, 0, 0, 1]
 }
 
+// Returns a reading each minute from `from`, for each level's number of minutes and watts.
+fn levels_from(from: Int, levels: [(Int, Int)]) -> List<Reading> {
+  powers = levels.flat_map(((minutes, watts)) => List.filled(minutes, watts))
+  List.filled_by(powers.size, i => reading(from + 60 * i, powers[i]))
+}
+
+// Returns the minutes in which each run started and ended, of those that touch the given minutes.
+fn run_minutes(state: State, from: Int, until: Int) -> List<(Int, Int)> {
+  state.runs_between(midnight + 60 * from, midnight + 60 * until)
+    .map(saved => ((saved.run.start - midnight) / 60, (saved.run.end - midnight) / 60))
+}
+
+test "a change during a silence isn't a switch-on" {
+  var state = State()
+  _ = state.add_readings(levels_from(0, [(3, 100)]) + levels_from(720, [(3, 1100)]))
+  expect state.running().is_empty()
+  _ = state.add_readings(levels_from(900, [(3, 100)]))
+  expect run_minutes(state, 0, 1440) == []
+}
+
+test "a week's run is found on each day that it touches, and on no other" {
+  week = 7 * 1440
+  var state = State()
+  _ = state.add_readings(levels_from(0, [(1439, 100), (week, 600), (3, 100)]))
+  for day in -1..9 {
+    expect run_minutes(state, day * 1440, (day + 1) * 1440)
+      == if 0 <= day <= 7 { [(1439, 1439 + week)] } else { [] }
+  }
+}
+
+test "nested runs are listed by their starts, and only where they were on" {
+  var state = State()
+  _ = state.add_readings(levels_from(0, [(3, 50), (3, 150), (3, 2150), (3, 150), (3, 50)]))
+  expect run_minutes(state, 0, 15) == [(3, 12), (6, 9)]
+  expect run_minutes(state, 0, 6) == [(3, 12)] and run_minutes(state, 9, 15) == [(3, 12)]
+}
+
 type Second = Int where 0 <= it < 600
 
 test "whatever arrives, each minute has the energy of its seconds" (sent: [(Second, meter.Watts)]) {
