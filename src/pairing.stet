@@ -41,8 +41,38 @@ spec fn Pairing.is_spent(self, at: Int) -> Bool {
   at <= @latest_step and every on in @waiting { on.at != at }
 }
 
-spec fn could_end(run: Run, on: SwitchOn) -> Bool {
-  run.end - on.at <= 7 * 86_400 and (on.watts - run.fall).abs() <= max(15, run.fall / 4)
+// This is true of a new Pairing, and stays so.
+pub spec fn Pairing.is_valid(self) -> Bool { is_in_order(@waiting) }
+
+spec fn is_in_order(ons: [SwitchOn]) -> Bool {
+  every j in 0..ons.size {
+    every i in 0..j { ons[i].at < ons[j].at }
+  }
+}
+
+// The claims' own account of the rules in README.md.
+spec fn drop(step: Step) -> Int { step.before - step.after }
+
+spec fn misfit(step: Step, on: SwitchOn) -> Int { (on.watts - drop(step)).abs() }
+
+spec fn could_end(step: Step, on: SwitchOn) -> Bool {
+  drop(step) >= 0 and step.at - on.at <= 7 * 86_400 and misfit(step, on) <= max(15, drop(step) / 4)
+}
+
+spec fn is_clearly_worse(step: Step, on: SwitchOn, than: SwitchOn) -> Bool {
+  misfit(step, on) > misfit(step, than) + max(5, drop(step) / 100)
+}
+
+spec fn clearly_ends(step: Step, on: SwitchOn, all: [SwitchOn]) -> Bool {
+  could_end(step, on) and every other in all {
+    if other.at != on.at and could_end(step, other) { is_clearly_worse(step, other, on) }
+  }
+}
+
+spec fn fits_best(step: Step, on: SwitchOn, all: [SwitchOn]) -> Bool {
+  could_end(step, on) and every other in all {
+    if could_end(step, other) { not is_clearly_worse(step, on, other) }
+  }
 }
 
 // Takes the next step, and returns the run that it ends, if there is one.
@@ -62,13 +92,34 @@ pub fn Pairing.add(edit self, step: Step) -> Run? {
     if (old self).is_spent(at) { @is_spent(at) }
   }
 
-  // A fall is paired only if every other switch-on that it could end is clearly a worse fit.
+  // A run is this fall and a waiting switch-on that it could end, each with its own time and size.
+  // Every other switch-on that the fall could end is clearly a worse fit.
   claim if result is some(run) {
-    every other in old @waiting {
-      if other.at != run.start and could_end(run, other) {
-        (other.watts - run.fall).abs() > (run.rise - run.fall).abs() + 5
-      }
+    run.end == step.at and run.fall == drop(step) and any on in old @waiting {
+      on.at == run.start and on.watts == run.rise and clearly_ends(step, on, old @waiting)
     }
+  }
+
+  // Such a fall is always paired.
+  claim if (old self).is_valid() {
+    @is_valid() and every on in old @waiting {
+      if clearly_ends(step, on, old @waiting) { result is some(run) and run.start == on.at }
+    }
+  }
+
+  // Switch-ons that fit a fall equally well are all given up.
+  claim every on in old @waiting {
+    if fits_best(step, on, old @waiting) { @is_spent(on.at) }
+  }
+
+  // Each rise starts to wait, nothing else does, and a switch-on keeps its size while it waits.
+  claim if drop(step) < 0 {
+    any on in @waiting { on.at == step.at }
+  }
+
+  claim every on in @waiting {
+    (on.at == step.at and on.watts == -drop(step) and on.watts > 0)
+      or any was in old @waiting { was.at == on.at and was.watts == on.watts }
   }
 
   @latest_step = step.at
@@ -82,6 +133,17 @@ pub fn Pairing.add(edit self, step: Step) -> Run? {
   }
 
   matches = best_matches(@waiting, step.watts())
+  prove every on in @waiting { (old @waiting).has(on) and step.at - on.at <= 7 * 86_400 }
+  prove every on in old @waiting {
+    if could_end(step, on) { @waiting.has(on) }
+  }
+
+  prove every on in old @waiting {
+    if fits_best(step, on, old @waiting) { matches.has(on) }
+  }
+
+  prove every on in matches { fits_best(step, on, old @waiting) }
+  prove if (old self).is_valid() { is_in_order(@waiting) }
   @waiting = left_on(@waiting, matches, step)
   [on] = matches[..] else return none
   Run { start: on.at, end: step.at, rise: on.watts, fall: step.watts() }
@@ -98,10 +160,28 @@ pub fn Pairing.give_up(edit self) {
 
 // Returns the switch-ons that seem to be still on at this reading, oldest first.
 pub fn Pairing.still_on(self, latest: Reading) -> List<SwitchOn> {
+  claim every on in result { @waiting.has(on) }
+  claim every on in @waiting {
+    result.has(on) == (latest.at - on.at <= 7 * 86_400 and latest.watts >= on.floor + on.watts / 2)
+  }
+
   @waiting.filter(on => not on.has_expired(latest.at) and not on.is_ruled_out_by(latest.watts))
 }
 
+spec fn is_closest(fall: Int, on: SwitchOn, all: [SwitchOn]) -> Bool {
+  (on.watts - fall).abs() <= max(15, fall / 4) and every other in all {
+    (on.watts - fall).abs() <= (other.watts - fall).abs() + max(5, fall / 100)
+  }
+}
+
 fn best_matches(waiting: [SwitchOn], fall: Watts) -> List<SwitchOn> {
+  claim every on in result { waiting.has(on) and is_closest(fall, on, waiting) }
+  claim every on in waiting {
+    if is_closest(fall, on, waiting) { result.has(on) }
+  }
+
+  claim if is_in_order(waiting) { is_in_order(result) }
+
   sizes = waiting.map(on => on.watts)
   waiting.filter(on => fit.is_best(fall, on.watts, sizes, tolerance: max(15, fall / 4)))
 }
@@ -109,9 +189,23 @@ fn best_matches(waiting: [SwitchOn], fall: Watts) -> List<SwitchOn> {
 // Returns the switch-ons that are still waiting after a fall. If it has several matches, they're
 // all given up, since there's no telling which is still on.
 fn left_on(waiting: [SwitchOn], matches: [SwitchOn], fall: Step) -> List<SwitchOn> {
+  claim if is_in_order(waiting) { is_in_order(result) }
+  claim every on in result {
+    any was in waiting { was.at == on.at and was.watts == on.watts }
+  }
+
+  claim every on in result {
+    every each in matches { each.at != on.at }
+  }
+
   unmatched_watts = fall.watts() - (matches.first()?.watts else 0)
   var left = List<SwitchOn>(), stopped_watts = 0
-  for on in waiting {
+  for done, on in waiting {
+    invariant if is_in_order(waiting) { is_in_order(left) }
+    invariant every kept in left {
+      any was in waiting[..done] { was.at == kept.at and was.watts == kept.watts }
+    }
+
     below = max(on.below - stopped_watts, 0)
 
     // Two things that go off together make one large fall.
