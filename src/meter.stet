@@ -21,6 +21,13 @@ pub data Slice { start: Int, measured: Minute }
 
 pub fn is_gap(previous: Reading, next: Reading) -> Bool { next.at - previous.at > max_gap_seconds }
 
+// How many seconds of the time between two readings are measured, and fall from `start` until
+// `end`.
+pub spec fn seconds_held(previous: Reading, next: Reading, start: Int, end: Int) -> Int {
+  if next.at - previous.at > 120 { return 0 }
+  max(min(next.at, end) - max(previous.at, start), 0)
+}
+
 // Returns what was measured between two readings. A reading holds until the next one.
 pub fn slices_between(previous: Reading, next: Reading) -> List<Slice> {
   require previous.at < next.at
@@ -31,9 +38,20 @@ pub fn slices_between(previous: Reading, next: Reading) -> List<Slice> {
       and result.sum(slice => slice.measured.joules) == previous.watts * (next.at - previous.at)
   }
 
+  // Each minute that was measured has one slice, with just its own seconds.
+  claim every i, slice in result {
+    slice.start == (previous.at / 60 + i) * 60
+      and slice.measured.seconds == seconds_held(previous, next, slice.start, slice.start + 60)
+      and slice.measured.joules == previous.watts * slice.measured.seconds
+  }
+
+  claim next.at - previous.at > 120 or (previous.at / 60 + result.size) * 60 >= next.at
+
   var slices = List<Slice>(), from: Int = previous.at
   if is_gap(previous, next) { return slices }
   while from < next.at {
+    invariant from == min(max((previous.at / 60 + slices.size) * 60, previous.at), next.at)
+
     start = from - from % 60
     until = min(start + 60, next.at)
     seconds = until - from

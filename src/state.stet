@@ -1,4 +1,6 @@
 // The saved data, and the one path by which a reading changes it.
+part state_spec
+
 import server/saved_state
 import server/store
 import ./groups { Group, GroupId, Name }
@@ -43,8 +45,28 @@ pub fn State.new() -> State { State {} }
 // Returns how many of the readings were new. The rest are repeats or came too late, and are
 // ignored, since their time has already been counted.
 pub fn State.add_readings(edit self, readings: [Reading]) -> Size {
+  // Each minute gains just what these readings measured in it.
+  claim @latest == latest_after(old @latest, readings.sorted_by(each => each.at))
+  claim every number: Int {
+    minute_of(@hours, number).joules
+      == minute_of(old @hours, number).joules + joules_measured(
+        old @latest,
+        readings.sorted_by(each => each.at),
+        60 * number,
+        60 * number + 60,
+      )
+  }
+
   var added: Size = 0
-  for reading in readings.sorted_by(each => each.at) {
+  in_order = readings.sorted_by(each => each.at)
+  for done, reading in in_order {
+    invariant @latest == latest_after(old @latest, in_order[..done])
+    invariant every number: Int {
+      minute_of(@hours, number).joules
+        == minute_of(old @hours, number).joules
+          + joules_measured(old @latest, in_order[..done], 60 * number, 60 * number + 60)
+    }
+
     if @latest is some(previous) and reading.at <= previous.at { continue }
     @add_reading(reading)
     added += 1
@@ -54,8 +76,16 @@ pub fn State.add_readings(edit self, readings: [Reading]) -> Size {
 }
 
 fn State.add_reading(edit self, reading: Reading) {
+  require @latest is none or @latest is some(last) and last.at < reading.at
+  claim @latest == reading
+  claim every number: Int {
+    minute_of(@hours, number).joules
+      == minute_of(old @hours, number).joules
+        + joules_held(old @latest, reading, 60 * number, 60 * number + 60)
+  }
+
   if @latest is some(previous) {
-    for slice in meter.slices_between(previous, reading) { @add_slice(slice) }
+    @add_energy(previous, reading)
 
     // Anything may have been switched while the monitor was silent.
     if meter.is_gap(previous, reading) {
@@ -88,7 +118,40 @@ fn State.add_to_group(edit self, run: Run) -> GroupId? {
   }
 }
 
+fn State.add_energy(edit self, previous: Reading, next: Reading) {
+  require previous.at < next.at
+  claim every number: Int {
+    spec seconds = meter.seconds_held(previous, next, 60 * number, 60 * number + 60)
+    has_grown(old @hours, @hours, number, seconds, previous.watts * seconds)
+  }
+
+  for done, slice in meter.slices_between(previous, next) {
+    invariant every number: Int {
+      spec seconds = if number < previous.at / 60 + done {
+        meter.seconds_held(previous, next, 60 * number, 60 * number + 60)
+      } else {
+        0
+      }
+
+      has_grown(old @hours, @hours, number, seconds, previous.watts * seconds)
+    }
+
+    @add_slice(slice)
+  }
+}
+
 fn State.add_slice(edit self, slice: meter.Slice) {
+  claim has_grown(
+    old @hours,
+    @hours,
+    slice.start.floor_div(60),
+    slice.measured.seconds,
+    slice.measured.joules,
+  )
+  claim every other: Int {
+    other == slice.start.floor_div(60) or minute_of(@hours, other) == minute_of(old @hours, other)
+  }
+
   (number, index) = place_of(slice.start)
   var hour = @hours.get(number) else Hour {}
   hour.minutes[index] = hour.minutes[index].plus(slice.measured)
@@ -129,6 +192,9 @@ pub fn State.runs_between(self, start: Int, end: Int) -> List<SavedRun> {
 
 // Returns each minute from `start` until `end`, whether or not it was measured.
 pub fn State.minutes_between(self, start: Int, end: Int) -> List<Minute> {
+  claim result.size == max((end - start).ceil_div(60), 0)
+  claim every i, minute in result { minute == minute_of(@hours, start.floor_div(60) + i) }
+
   var minutes = List<Minute>()
   for at in start..end by 60 {
     (number, index) = place_of(at)

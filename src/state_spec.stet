@@ -1,0 +1,39 @@
+// The terms in which the claims describe the saved data. None of this runs.
+part of state
+
+// What's saved for a minute, by its number since 1970.
+spec fn minute_of(hours: store.Table<Int, Hour>, number: Int) -> Minute {
+  hour = hours.row(number.floor_div(60)) else return Minute {}
+  hour.minutes[number.floor_mod(60)]
+}
+
+spec fn has_grown(
+  before: store.Table<Int, Hour>,
+  after: store.Table<Int, Hour>,
+  number: Int,
+  seconds: Int,
+  joules: Int,
+) -> Bool {
+  minute_of(after, number).seconds == minute_of(before, number).seconds + seconds
+    and minute_of(after, number).joules == minute_of(before, number).joules + joules
+}
+
+// The latest reading once `readings` have followed `first`. Of two with one time, the first counts.
+spec fn latest_after(first: Reading?, readings: [Reading]) -> Reading? {
+  next = readings.last() else return first
+  previous = latest_after(first, readings[..readings.size - 1]) else return next
+  if next.at > previous.at { next } else { previous }
+}
+
+spec fn joules_held(previous: Reading?, next: Reading, start: Int, end: Int) -> Int {
+  held = previous else return 0
+  held.watts * meter.seconds_held(held, next, start, end)
+}
+
+// The energy from `start` until `end` that's measured as `readings` follow `first`.
+pub spec fn joules_measured(first: Reading?, readings: [Reading], start: Int, end: Int) -> Int {
+  next = readings.last() else return 0
+  earlier = readings[..readings.size - 1]
+  joules_measured(first, earlier, start, end)
+    + joules_held(latest_after(first, earlier), next, start, end)
+}
