@@ -33,6 +33,7 @@ spec fn joules_in(minutes: [Minute]) -> Int { minutes.sum(minute => minute.joule
 // measured in the same minute, so a wrong guess about a run can't use up the rest of the day.
 pub fn break_down(start: Int, minutes: [Minute], runs: [AssignedRun]) -> Breakdown {
   claim result.total.joules == minutes.sum(minute => minute.joules)
+  claim result.total.watt_hours == result.total.joules / 3600
   claim result.total.joules
     == result.shares.sum(share => share.amount.joules)
       + result.background.joules

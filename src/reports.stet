@@ -17,6 +17,13 @@ fn bounds_of(date: time.Date, home: Zone) -> (Int, Int) {
 }
 
 pub fn day(state: State, date: time.Date, home: Zone) -> List<Text> {
+  // The total is all the energy that's saved from this day's start until the next one's.
+  claim if date.plus_days(1) is some(next) {
+    spec joules =
+      state.joules_between(home.start_of_day(date).seconds(), home.start_of_day(next).seconds())
+    result.size >= 2 and result[1] == "total {joules / 3600}Wh {joules}J"
+  }
+
   (start, end) = bounds_of(date, home)
   minutes = state.minutes_between(start, end)
   assigned = state.runs_between(start, end).filter_map(saved => {

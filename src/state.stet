@@ -45,16 +45,19 @@ pub fn State.new() -> State { State {} }
 // Returns how many of the readings were new. The rest are repeats or came too late, and are
 // ignored, since their time has already been counted.
 pub fn State.add_readings(edit self, readings: [Reading]) -> Size {
-  // Each minute gains just what these readings measured in it.
-  claim @latest == latest_after(old @latest, readings.sorted_by(each => each.at))
-  claim every number: Int {
-    minute_of(@hours, number).joules
-      == minute_of(old @hours, number).joules + joules_measured(
-        old @latest,
-        readings.sorted_by(each => each.at),
-        60 * number,
-        60 * number + 60,
-      )
+  // Any span of whole minutes, such as a day, gains just what these readings measured in it.
+  spec sorted = readings.sorted_by(each => each.at)
+  claim @latest == latest_after(old @latest, sorted)
+  claim every start: Int {
+    every end: Int {
+      if start % 60 == 0 and end % 60 == 0 and start <= end {
+        @joules_between(start, end)
+          == (old self).joules_between(start, end)
+            + joules_measured(old @latest, sorted, start, end)
+      }
+    }
+  } by {
+    minutes_add_up(old @hours, @hours, old @latest, sorted, start / 60, end / 60)
   }
 
   var added: Size = 0
@@ -192,6 +195,7 @@ pub fn State.runs_between(self, start: Int, end: Int) -> List<SavedRun> {
 
 // Returns each minute from `start` until `end`, whether or not it was measured.
 pub fn State.minutes_between(self, start: Int, end: Int) -> List<Minute> {
+  claim result.sum(minute => minute.joules) == @joules_between(start, end)
   claim result.size == max((end - start).ceil_div(60), 0)
   claim every i, minute in result { minute == minute_of(@hours, start.floor_div(60) + i) }
 

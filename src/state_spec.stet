@@ -7,6 +7,15 @@ spec fn minute_of(hours: store.Table<Int, Hour>, number: Int) -> Minute {
   hour.minutes[number.floor_mod(60)]
 }
 
+spec fn joules_in(hours: store.Table<Int, Hour>, first: Int, count: Int) -> Int {
+  range_list(0, count).sum(i => minute_of(hours, first + i).joules)
+}
+
+// The energy that's saved for the minutes from `start` until `end`.
+pub spec fn State.joules_between(self, start: Int, end: Int) -> Int {
+  joules_in(@hours, start.floor_div(60), max((end - start).ceil_div(60), 0))
+}
+
 spec fn has_grown(
   before: store.Table<Int, Hour>,
   after: store.Table<Int, Hour>,
@@ -36,4 +45,43 @@ pub spec fn joules_measured(first: Reading?, readings: [Reading], start: Int, en
   earlier = readings[..readings.size - 1]
   joules_measured(first, earlier, start, end)
     + joules_held(latest_after(first, earlier), next, start, end)
+}
+
+proof fn measuring_splits(first: Reading?, readings: [Reading], start: Int, middle: Int, end: Int) {
+  require start <= middle <= end
+  claim joules_measured(first, readings, start, end)
+    == joules_measured(first, readings, start, middle)
+      + joules_measured(first, readings, middle, end)
+
+  if readings.size > 0 {
+    measuring_splits(first, readings[..readings.size - 1], start, middle, end)
+  }
+}
+
+proof fn minutes_add_up(
+  before: store.Table<Int, Hour>,
+  after: store.Table<Int, Hour>,
+  first: Reading?,
+  readings: [Reading],
+  from: Int,
+  until: Int,
+) {
+  require from <= until
+  require every number in from..until {
+    minute_of(after, number).joules
+      == minute_of(before, number).joules
+        + joules_measured(first, readings, 60 * number, 60 * number + 60)
+  }
+
+  claim joules_in(after, from, until - from)
+    == joules_in(before, from, until - from)
+      + joules_measured(first, readings, 60 * from, 60 * until)
+  decreases until - from
+
+  if from == until {
+    measuring_splits(first, readings, 60 * from, 60 * from, 60 * from)
+  } else {
+    minutes_add_up(before, after, first, readings, from, until - 1)
+    measuring_splits(first, readings, 60 * from, 60 * until - 60, 60 * until)
+  }
 }
