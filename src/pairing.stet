@@ -37,7 +37,7 @@ pub Pairing is store.Row
 pub fn Pairing.new() -> Pairing { Pairing {} }
 
 // Whether a step at this time is over and done with, so that no later run can have it.
-spec fn Pairing.is_spent(self, at: Int) -> Bool {
+pub spec fn Pairing.is_spent(self, at: Int) -> Bool {
   at <= @latest_step and every on in @waiting { on.at != at }
 }
 
@@ -73,6 +73,11 @@ spec fn fits_best(step: Step, on: SwitchOn, all: [SwitchOn]) -> Bool {
   could_end(step, on) and every other in all {
     if could_end(step, other) { not is_clearly_worse(step, on, other) }
   }
+}
+
+// Whether this run could be made of one load's switch-on and switch-off.
+pub spec fn Run.is_plausible(self) -> Bool {
+  @end - @start <= 7 * 86_400 and (@rise - @fall).abs() <= max(15, @fall / 4)
 }
 
 // Takes the next step, and returns the run that it ends, if there is one.
@@ -154,6 +159,8 @@ pub fn Pairing.give_up(edit self) {
   claim every at: Int {
     if (old self).is_spent(at) { @is_spent(at) }
   }
+
+  claim @is_valid()
 
   @waiting.clear()
 }

@@ -30,11 +30,18 @@ pub State is store.Tables
 pub State is saved_state.Stored {
   fn rules(before: State, after: State, edit tx: saved_state.Tx) {
     is_in_order = (after.latest?.at else 0) >= (before.latest?.at else 0)
-    tx.guard_rule("the latest reading never goes back in time", is_in_order)
-    tx.guard_rule(
+    kept_order = tx.keeps_rule("the latest reading never goes back in time", is_in_order)
+    proved require kept_order
+
+    kept_runs = tx.keeps_rule(
       "a run is never changed or removed",
       after.runs.all_old_rows(before.runs, _ => false),
     )
+    proved require kept_runs
+
+    if not tx.skips_proof {
+      proved require if before.is_valid() { after.is_valid() }
+    }
   }
 }
 
@@ -60,9 +67,16 @@ pub fn State.add_readings(edit self, readings: [Reading]) -> Size {
     minutes_add_up(old @hours, @hours, old @latest, sorted, start / 60, end / 60)
   }
 
+  claim (@latest?.at else 0) >= (old @latest?.at else 0)
+  claim keeps_runs(old @runs, @runs)
+  claim if (old self).is_valid() { @is_valid() }
+
   var added: Size = 0
   in_order = readings.sorted_by(each => each.at)
   for done, reading in in_order {
+    invariant (@latest?.at else 0) >= (old @latest?.at else 0)
+    invariant keeps_runs(old @runs, @runs)
+    invariant if (old self).is_valid() { @is_valid() }
     invariant @latest == latest_after(old @latest, in_order[..done])
     invariant every number: Int {
       minute_of(@hours, number).joules
@@ -81,6 +95,8 @@ pub fn State.add_readings(edit self, readings: [Reading]) -> Size {
 fn State.add_reading(edit self, reading: Reading) {
   require @latest is none or @latest is some(last) and last.at < reading.at
   claim @latest == reading
+  claim keeps_runs(old @runs, @runs)
+  claim if (old self).is_valid() { @is_valid() }
   claim every number: Int {
     minute_of(@hours, number).joules
       == minute_of(old @hours, number).joules
@@ -106,11 +122,13 @@ fn State.add_reading(edit self, reading: Reading) {
 
 // Returns the run's group, which is a new one if it's unlike any so far.
 fn State.add_to_group(edit self, run: Run) -> GroupId? {
+  claim if result is some(id) { @groups.row(id) is not none }
+  claim every id: GroupId { (old @groups).row(id) is none or @groups.row(id) is not none }
+
   match groups.match_run(run, @all_groups().map(group => group.candidate())) {
     :tie => none
     :group(id) => {
-      edit group = @groups.get_to_edit(id) else panic("a match is one of the groups")
-      group.add(run)
+      if not @groups.update(id, group => group.add(run)) { panic("a match is one of the groups") }
       id
     }
     :nothing => {
@@ -163,6 +181,8 @@ fn State.add_slice(edit self, slice: meter.Slice) {
 
 // Returns false if there's no such group.
 pub fn State.set_name(edit self, id: GroupId, name: Name?) -> Bool {
+  claim if (old self).is_valid() { @is_valid() }
+
   @groups.update(id, group => { group.name = name })
 }
 
@@ -184,8 +204,56 @@ pub fn State.running(self) -> List<Running> {
 
 // Returns the runs that were on at some time from `start` until `end`, earliest first.
 pub fn State.runs_between(self, start: Int, end: Int) -> List<SavedRun> {
+  claim every saved in result {
+    saved.run.start < end
+      and if @is_valid() { start < saved.run.end and @runs.row(saved.run.end) == saved }
+  }
+
+  claim if @is_valid() {
+    every at: Int {
+      if @runs.row(at) is some(saved) and saved.run.start < end and start < saved.run.end {
+        result.has(saved)
+      }
+    }
+  }
+
+  claim if @is_valid() {
+    every j in 0..result.size {
+      every i in 0..j {
+        result[i].run.start < result[j].run.start and are_apart(result[i].run, result[j].run)
+      }
+    }
+  }
+
   var found = List<SavedRun>()
   for row in @runs.all().after(start).through(end + pairing.max_run_seconds) {
+    invariant every at: Int {
+      if _rest.rows_left().get(at) is some(saved) { start < at and @runs.row(at) == saved }
+    }
+
+    invariant every saved in found {
+      saved.run.start < end
+        and if @is_valid() {
+          start < saved.run.end
+            and @runs.row(saved.run.end) == saved
+            and not _rest.rows_left().has(saved.run.end)
+        }
+    }
+
+    invariant if @is_valid() {
+      every at: Int {
+        if @runs.row(at) is some(saved) and saved.run.start < end and start < at {
+          found.has(saved) or _rest.rows_left().has(at)
+        }
+      }
+    }
+
+    invariant if @is_valid() {
+      every j in 0..found.size {
+        every i in 0..j { found[i].run.end != found[j].run.end }
+      }
+    }
+
     saved = row.value()
     if saved.run.start < end { found.push(saved) }
   }

@@ -99,3 +99,21 @@ test "through any levels and silences, no step is in two runs and no run spans a
     expect not silences.any(at => saved.run.start <= at < saved.run.end)
   }
 }
+
+// Returns whether `State.rules` allows this edit of a State that has one run, which ends at 360.
+fn is_allowed(make_edit: fn(edit State)) -> Bool {
+  var before = State()
+  _ = before.add_readings(levels_from(0, [(3, 100), (3, 600), (3, 100)]))
+  var after = copy before, tx = saved_state.fake_tx("", Moment.epoch())
+  make_edit(edit after)
+  saved_state.run_rules(before, after, edit tx)
+  tx.broken_rule is none
+}
+
+test "a change may add runs, but not edit or remove one, or put the latest reading back" {
+  expect is_allowed(state => _ = state.add_readings(levels_from(540, [(3, 600), (3, 100)])))
+  expect not is_allowed(state => state.runs.remove(midnight + 360))
+  expect not is_allowed(state => _ = state.runs.update(midnight + 360, saved => saved.group = none))
+  expect not is_allowed(state => state.latest = reading(479, 100))
+  expect not is_allowed(state => state.latest = none)
+}

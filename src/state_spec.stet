@@ -1,6 +1,49 @@
 // The terms in which the claims describe the saved data. None of this runs.
 part of state
 
+// This is true of a new State, and `State.rules` proves that every change keeps it so.
+pub spec fn State.is_valid(self) -> Bool {
+  @pairing.is_valid() and are_sound(@runs, @pairing, @groups) and share_no_step(@runs)
+}
+
+pub proof fn new_state_is_valid() { claim State.new().is_valid() }
+
+// Each saved run is a plausible pair, whose steps can't be used again and whose group exists.
+spec fn are_sound(
+  runs: store.Table<Int, SavedRun>,
+  pairing: Pairing,
+  groups: store.Table<GroupId, Group>,
+) -> Bool {
+  every at: Int {
+    if runs.row(at) is some(saved) {
+      saved.run.end == at
+        and saved.run.is_plausible()
+        and pairing.is_spent(saved.run.start)
+        and pairing.is_spent(saved.run.end)
+        and if saved.group is some(id) { groups.row(id) is not none }
+    }
+  }
+}
+
+spec fn share_no_step(runs: store.Table<Int, SavedRun>) -> Bool {
+  every at: Int {
+    every other: Int {
+      if at != other and runs.row(at) is some(a) and runs.row(other) is some(b) {
+        are_apart(a.run, b.run)
+      }
+    }
+  }
+}
+
+// A step is known by its time.
+spec fn are_apart(a: Run, b: Run) -> Bool {
+  a.start != b.start and a.start != b.end and a.end != b.start and a.end != b.end
+}
+
+spec fn keeps_runs(before: store.Table<Int, SavedRun>, after: store.Table<Int, SavedRun>) -> Bool {
+  every at: Int { before.row(at) is none or after.row(at) == before.row(at) }
+}
+
 // What's saved for a minute, by its number since 1970.
 spec fn minute_of(hours: store.Table<Int, Hour>, number: Int) -> Minute {
   hour = hours.row(number.floor_div(60)) else return Minute {}
