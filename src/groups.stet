@@ -57,7 +57,11 @@ pub fn Group.limit_seconds(self) -> Int {
 }
 
 // Groups that have the same name are one appliance, such as a washer's heater and its motor.
-pub fn Group.appliance(self) -> Text { @name else "#{@id}" }
+pub fn Group.appliance(self) -> Text {
+  claim result == label_of(self)
+
+  @name else "#{@id}"
+}
 
 // A group, with the power that a step is compared with.
 pub data Candidate { group: GroupId, appliance: Text, watts: Watts }
@@ -91,6 +95,65 @@ spec fn fits_two(watts: Int, all: [Candidate]) -> Bool {
     any b in all {
       a.appliance != b.appliance and fits_best(watts, a, all) and fits_best(watts, b, all)
     }
+  }
+}
+
+// The same rule, of the saved groups. A load that's still on is compared `by_rise`.
+pub spec fn fits_two_appliances(watts: Int, all: [Group], by_rise: Bool) -> Bool {
+  any a in all {
+    any b in all {
+      not is_one_appliance(a, b)
+        and is_closest(watts, a, all, by_rise)
+        and is_closest(watts, b, all, by_rise)
+    }
+  }
+}
+
+spec fn is_one_appliance(a: Group, b: Group) -> Bool {
+  a.name == b.name and (a.name is not none or a.id == b.id)
+}
+
+spec fn average(group: Group, by_rise: Bool) -> Int {
+  (if by_rise { group.total_rise } else { group.total_watts }) / group.runs
+}
+
+pub spec fn is_closest(watts: Int, group: Group, all: [Group], by_rise: Bool) -> Bool {
+  off = (average(group, by_rise) - watts).abs()
+  off <= max(10, watts * 8 / 100) and every other in all {
+    off <= (average(other, by_rise) - watts).abs() + max(5, watts / 100)
+  }
+}
+
+pub spec fn stand_for(candidates: [Candidate], all: [Group], by_rise: Bool) -> Bool {
+  candidates.size == all.size and every i in 0..all.size {
+    candidates[i].group == all[i].id
+      and candidates[i].watts == average(all[i], by_rise)
+      and candidates[i].appliance == label_of(all[i])
+  }
+}
+
+pub spec fn label_of(group: Group) -> [u8] {
+  if group.name is some(name) { name.bytes } else { ['#'] + signed_decimal(group.id) }
+}
+
+proof fn labels_tell_appliances_apart(a: Group, b: Group) {
+  claim (label_of(a) == label_of(b)) == is_one_appliance(a, b)
+}
+
+pub proof fn ties_agree(watts: Int, candidates: [Candidate], all: [Group], by_rise: Bool) {
+  require stand_for(candidates, all, by_rise)
+  claim fits_two(watts, candidates) == fits_two_appliances(watts, all, by_rise)
+
+  prove every i in 0..all.size {
+    fits_best(watts, candidates[i], candidates) == is_closest(watts, all[i], all, by_rise)
+  }
+
+  prove every i in 0..all.size {
+    every j in 0..all.size {
+      (candidates[i].appliance == candidates[j].appliance) == is_one_appliance(all[i], all[j])
+    }
+  } by {
+    labels_tell_appliances_apart(all[i], all[j])
   }
 }
 

@@ -94,6 +94,14 @@ pub fn State.add_readings(edit self, readings: [Reading]) -> Size {
 
 fn State.add_reading(edit self, reading: Reading) {
   require @latest is none or @latest is some(last) and last.at < reading.at
+
+  // A new run is saved with no group just when one of its steps fits two appliances equally well.
+  claim every at: Int {
+    if (old @runs).row(at) is none and @runs.row(at) is some(saved) {
+      (saved.group is none) == is_tie(saved.run, old @groups)
+    }
+  }
+
   claim @latest == reading
   claim keeps_runs(old @runs, @runs)
   claim if (old self).is_valid() { @is_valid() }
@@ -122,10 +130,15 @@ fn State.add_reading(edit self, reading: Reading) {
 
 // Returns the run's group, which is a new one if it's unlike any so far.
 fn State.add_to_group(edit self, run: Run) -> GroupId? {
+  claim (result is none) == is_tie(run, old @groups)
+  claim if result is none { identical(@groups, old @groups) }
   claim if result is some(id) { @groups.row(id) is not none }
   claim every id: GroupId { (old @groups).row(id) is none or @groups.row(id) is not none }
 
-  match groups.match_run(run, @all_groups().map(group => group.candidate())) {
+  candidates = @all_groups().map(group => group.candidate())
+  proof groups.ties_agree(run.rise, candidates, listed(@groups), false)
+  proof groups.ties_agree(run.fall, candidates, listed(@groups), false)
+  match groups.match_run(run, candidates) {
     :tie => none
     :group(id) => {
       if not @groups.update(id, group => group.add(run)) { panic("a match is one of the groups") }
@@ -186,7 +199,11 @@ pub fn State.set_name(edit self, id: GroupId, name: Name?) -> Bool {
   @groups.update(id, group => { group.name = name })
 }
 
-pub fn State.all_groups(self) -> List<Group> { @groups.all().values() }
+pub fn State.all_groups(self) -> List<Group> {
+  claim result == listed(@groups)
+
+  @groups.all().values()
+}
 
 pub fn State.group(self, id: GroupId) -> Group {
   @groups.get(id) else panic("a group is never removed")
@@ -194,8 +211,21 @@ pub fn State.group(self, id: GroupId) -> Group {
 
 // Returns what was on at the latest reading.
 pub fn State.running(self) -> List<Running> {
+  // A load that fits two appliances equally well is neither of them.
+  claim every load in result {
+    if groups.fits_two_appliances(load.on.watts, listed(@groups), true) { load.group is none }
+  }
+
   latest = @latest else return []
   candidates = @all_groups().map(group => group.rise_candidate())
+  prove every watts: meter.Watts {
+    if groups.fits_two_appliances(watts, listed(@groups), true) {
+      groups.best_match(watts, candidates) is :tie
+    }
+  } by {
+    groups.ties_agree(watts, candidates, listed(@groups), true)
+  }
+
   @pairing.still_on(latest).map(on => match groups.best_match(on.watts, candidates) {
     :group(id) => Running { on, group: @group(id) }
     :tie | :nothing => Running { on, group: none }

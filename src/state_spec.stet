@@ -44,6 +44,16 @@ spec fn keeps_runs(before: store.Table<Int, SavedRun>, after: store.Table<Int, S
   every at: Int { before.row(at) is none or after.row(at) == before.row(at) }
 }
 
+spec fn listed(table: store.Table<GroupId, Group>) -> List<Group> {
+  table.entries().map(entry => entry.1)
+}
+
+// Whether either of a run's steps fits two of these groups' appliances equally well.
+spec fn is_tie(run: Run, table: store.Table<GroupId, Group>) -> Bool {
+  groups.fits_two_appliances(run.rise, listed(table), false)
+    or groups.fits_two_appliances(run.fall, listed(table), false)
+}
+
 // What's saved for a minute, by its number since 1970.
 spec fn minute_of(hours: store.Table<Int, Hour>, number: Int) -> Minute {
   hour = hours.row(number.floor_div(60)) else return Minute {}
