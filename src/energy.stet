@@ -19,11 +19,11 @@ pub data Breakdown {
 }
 
 // The most that a run could have used from `start` until `end`.
-spec fn most_used(run: Run, start: Int, end: Int) -> Int {
+pub spec fn most_used(run: Run, start: Int, end: Int) -> Int {
   min(run.rise, run.fall) * max(min(run.end, end) - max(run.start, start), 0)
 }
 
-spec fn most_used_by(appliance: Str, runs: [AssignedRun], start: Int, end: Int) -> Int {
+pub spec fn most_used_by(appliance: Str, runs: [AssignedRun], start: Int, end: Int) -> Int {
   runs.sum(each => if each.appliance == appliance { most_used(each.run, start, end) } else { 0 })
 }
 

@@ -4,7 +4,7 @@ import zone { Zone }
 import ./energy { Amount, AssignedRun }
 import ./groups { default_limit_seconds }
 import ./meter { UnixTime }
-import ./state { State }
+import ./state { SavedRun, State }
 
 // This stands where an appliance would, for a step that isn't assigned to one.
 const unassigned = "?"
@@ -16,21 +16,42 @@ fn bounds_of(date: time.Date, home: Zone) -> (Int, Int) {
   (start, home.start_of_day(next).seconds())
 }
 
+// The claims' own account of when a day starts.
+spec fn start_of(date: time.Date, home: Zone) -> Int { home.start_of_day(date).seconds() }
+
+// The most that an appliance's runs could have used. An unassigned run is nobody's.
+spec fn most_used_by(appliance: Str, state: State, runs: [SavedRun], start: Int, end: Int) -> Int {
+  runs.sum(saved => if state.appliance_of(saved) == some(appliance.bytes) {
+    energy.most_used(saved.run, start, end)
+  } else {
+    0
+  })
+}
+
 pub fn day(state: State, date: time.Date, home: Zone) -> List<Text> {
   // The total is all the energy that's saved from this day's start until the next one's.
   claim if date.plus_days(1) is some(next) {
-    spec joules =
-      state.joules_between(home.start_of_day(date).seconds(), home.start_of_day(next).seconds())
+    spec joules = state.joules_between(start_of(date, home), start_of(next, home))
     result.size >= 2 and result[1] == "total {joules / 3600}Wh {joules}J"
+  }
+
+  // No appliance is blamed for more than the saved runs that were assigned to it could have used.
+  claim if date.plus_days(1) is some(next) {
+    spec start = start_of(date, home)
+    spec end = start_of(next, home)
+    if start <= end and (end - start) % 60 == 0 {
+      every energy.break_down returned parts {
+        every share in parts.shares {
+          share.amount.joules
+            <= most_used_by(share.appliance, state, state.runs_between(start, end), start, end)
+        }
+      }
+    }
   }
 
   (start, end) = bounds_of(date, home)
   minutes = state.minutes_between(start, end)
-  assigned = state.runs_between(start, end).filter_map(saved => {
-    saved.group.map(id => AssignedRun { appliance: state.group(id).appliance(), run: saved.run })
-  })
-
-  parts = energy.break_down(start, minutes, assigned)
+  parts = energy.break_down(start, minutes, assigned(state, state.runs_between(start, end)))
 
   var lines: List<Text> = [
     "day {date} measured {minutes.sum(minute => minute.seconds)}s of {end - start}s",
@@ -45,9 +66,36 @@ pub fn day(state: State, date: time.Date, home: Zone) -> List<Text> {
   lines
 }
 
+// Returns those of `all` that have an appliance.
+fn assigned(state: State, all: [SavedRun]) -> List<AssignedRun> {
+  claim every appliance: Text {
+    every start: Int {
+      every end: Int {
+        energy.most_used_by(appliance, result, start, end)
+          == most_used_by(appliance, state, all, start, end)
+      }
+    }
+  }
+
+  all.filter_map(saved => {
+    saved.group.map(id => AssignedRun { appliance: state.group(id).appliance(), run: saved.run })
+  })
+}
+
 fn in_units(amount: Amount) -> Text { "{amount.watt_hours}Wh {amount.joules}J" }
 
 pub fn runs(state: State, date: time.Date, home: Zone) -> List<Text> {
+  // Each of the day's runs has one line, which ends with "?" if the run is unassigned.
+  claim if date.plus_days(1) is some(next) {
+    spec found = state.runs_between(start_of(date, home), start_of(next, home))
+    result.size == found.size and every i, saved in found {
+      spec run = saved.run
+      result[i]
+        == "run {local_time(run.start, home)} {run.end - run.start}s {min(run.rise, run.fall)}W ".bytes
+          + (state.appliance_of(saved) else ['?'])
+    }
+  }
+
   (start, end) = bounds_of(date, home)
   state.runs_between(start, end).map(saved => {
     run = saved.run

@@ -54,6 +54,12 @@ spec fn is_tie(run: Run, table: store.Table<GroupId, Group>) -> Bool {
     or groups.fits_two_appliances(run.fall, listed(table), false)
 }
 
+// What the reports call a run's appliance. It's none if the run is unassigned.
+pub spec fn State.appliance_of(self, saved: SavedRun) -> [u8]? {
+  group = try @groups.row(try saved.group)
+  groups.label_of(group)
+}
+
 // What's saved for a minute, by its number since 1970.
 spec fn minute_of(hours: store.Table<Int, Hour>, number: Int) -> Minute {
   hour = hours.row(number.floor_div(60)) else return Minute {}
