@@ -37,8 +37,10 @@ pub Pairing is store.Row
 pub fn Pairing.new() -> Pairing { Pairing {} }
 
 // Whether a step at this time is over and done with, so that no later run can have it.
-pub spec fn Pairing.is_spent(self, at: Int) -> Bool {
-  at <= @latest_step and every on in @waiting { on.at != at }
+pub spec fn Pairing.is_spent(self, at: Int) -> Bool { at <= @latest_step and not @is_waiting(at) }
+
+pub spec fn Pairing.is_waiting(self, at: Int) -> Bool {
+  any on in @waiting { on.at == at }
 }
 
 // This is true of a new Pairing, and stays so.
@@ -160,7 +162,7 @@ pub fn Pairing.give_up(edit self) {
     if (old self).is_spent(at) { @is_spent(at) }
   }
 
-  claim @is_valid()
+  claim @waiting.is_empty()
 
   @waiting.clear()
 }

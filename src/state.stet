@@ -41,6 +41,7 @@ pub State is saved_state.Stored {
 
     if not tx.skips_proof {
       proved require if before.is_valid() { after.is_valid() }
+      proved require reopens_nothing(before, after)
     }
   }
 }
@@ -68,14 +69,14 @@ pub fn State.add_readings(edit self, readings: [Reading]) -> Size {
   }
 
   claim (@latest?.at else 0) >= (old @latest?.at else 0)
-  claim keeps_runs(old @runs, @runs)
+  claim keeps_runs(old @runs, @runs) and reopens_nothing(old self, self)
   claim if (old self).is_valid() { @is_valid() }
 
   var added: Size = 0
   in_order = readings.sorted_by(each => each.at)
   for done, reading in in_order {
     invariant (@latest?.at else 0) >= (old @latest?.at else 0)
-    invariant keeps_runs(old @runs, @runs)
+    invariant keeps_runs(old @runs, @runs) and reopens_nothing(old self, self)
     invariant if (old self).is_valid() { @is_valid() }
     invariant @latest == latest_after(old @latest, in_order[..done])
     invariant every number: Int {
@@ -95,6 +96,22 @@ pub fn State.add_readings(edit self, readings: [Reading]) -> Size {
 fn State.add_reading(edit self, reading: Reading) {
   require @latest is none or @latest is some(last) and last.at < reading.at
 
+  // No run begins before a silence ends, or with the reading that ends it.
+  claim if old @latest is some(previous) and reading.at - previous.at > 120 {
+    identical(@runs, old @runs) and every at in 0..=reading.at { @is_closed(at) }
+  }
+
+  // The runs that are saved are just those that the pairing makes.
+  claim every Pairing.add returned made {
+    if made is some(run) { @runs.row(run.end)?.run == run }
+  }
+
+  claim every at: Int {
+    if (old @runs).row(at) is none and @runs.row(at) is some(saved) {
+      any Pairing.add returned made { made == saved.run }
+    }
+  }
+
   // A new run is saved with no group just when one of its steps fits two appliances equally well.
   claim every at: Int {
     if (old @runs).row(at) is none and @runs.row(at) is some(saved) {
@@ -103,7 +120,7 @@ fn State.add_reading(edit self, reading: Reading) {
   }
 
   claim @latest == reading
-  claim keeps_runs(old @runs, @runs)
+  claim keeps_runs(old @runs, @runs) and reopens_nothing(old self, self)
   claim if (old self).is_valid() { @is_valid() }
   claim every number: Int {
     minute_of(@hours, number).joules
@@ -194,6 +211,14 @@ fn State.add_slice(edit self, slice: meter.Slice) {
 
 // Returns false if there's no such group.
 pub fn State.set_name(edit self, id: GroupId, name: Name?) -> Bool {
+  // It renames that group, if there is one, and changes nothing else.
+  claim result == ((old @groups).row(id) is not none)
+  claim if (old @groups).row(id) is some(was) { @groups.row(id) == Group { ..was, name } }
+  claim every other: GroupId {
+    other == id or @groups.row(other) == (old @groups).row(other)
+  }
+
+  claim identical(self, State { ..old self, groups: @groups })
   claim if (old self).is_valid() { @is_valid() }
 
   @groups.update(id, group => { group.name = name })

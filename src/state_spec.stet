@@ -44,6 +44,25 @@ spec fn keeps_runs(before: store.Table<Int, SavedRun>, after: store.Table<Int, S
   every at: Int { before.row(at) is none or after.row(at) == before.row(at) }
 }
 
+// Whether no later run can have a step at this time: it was used, was given up, or wasn't seen.
+spec fn State.is_closed(self, at: Int) -> Bool {
+  @pairing.is_spent(at)
+    or (at <= (@latest?.at else 0) and @detector.is_past(at) and not @pairing.is_waiting(at))
+}
+
+// What's closed stays so, and no new run has a step there.
+spec fn reopens_nothing(before: State, after: State) -> Bool {
+  every at: Int {
+    if before.is_closed(at) {
+      after.is_closed(at) and every end: Int {
+        if before.runs.row(end) is none and after.runs.row(end) is some(saved) {
+          saved.run.start != at and saved.run.end != at
+        }
+      }
+    }
+  }
+}
+
 spec fn listed(table: store.Table<GroupId, Group>) -> List<Group> {
   table.entries().map(entry => entry.1)
 }

@@ -29,8 +29,22 @@ pub Detector is store.Row
 
 pub fn Detector.new() -> Detector { Detector {} }
 
+// Whether the readings so far can't lead to a step at this time or before it.
+pub spec fn Detector.is_past(self, at: Int) -> Bool {
+  previous = @previous else return true
+  plateau = @plateau else return false
+  plateau.is_steady or (at < previous.ended and at < plateau.since)
+}
+
 // Takes the next reading, and returns the step that it confirms, if there is one.
 pub fn Detector.add(edit self, reading: Reading) -> Step? {
+  claim if result is some(step) { (step.after - step.before).abs() >= 30 and @is_past(step.at) }
+  claim every at: Int {
+    if (old self).is_past(at) and at < reading.at {
+      @is_past(at) and if result is some(step) { at < step.at }
+    }
+  }
+
   edit plateau = @plateau else {
     @plateau = plateau_from(reading)
     return none
