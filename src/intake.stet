@@ -26,13 +26,15 @@ pub fn serve(socket: net.Socket, token: keys.Key) {
     max_tasks: 1,
     limits: tasks.request_limits,
     () => next_datagram(socket),
-    datagram => {
-      // If the reply is lost, the monitor can safely send its readings again.
-      if respond(datagram.bytes, token) is some(reply) {
-        _ = Udp.reply(socket, datagram.sender, "{reply}\n")
-      }
-    },
+    datagram => handle_datagram(socket, datagram, token),
   )
+}
+
+fn handle_datagram(socket: net.Socket, datagram: Datagram, token: keys.Key) {
+  reply = respond(datagram.bytes, token) else return
+
+  // If the reply is lost, the monitor can safely send its readings again.
+  _ = Udp.reply(socket, datagram.sender, "{reply}\n")
 }
 
 fn next_datagram(socket: net.Socket) -> tasks.Next<Datagram> {
@@ -46,6 +48,10 @@ fn next_datagram(socket: net.Socket) -> tasks.Next<Datagram> {
 
 // A stranger gets no reply, since the sender's address may be forged.
 fn respond(datagram: [u8], token: keys.Key) -> Text? {
+  claim before keys.equal(key, given) {
+    identical(key, token) and given == datagram.trim().cut(' ').0
+  }
+
   (given, rest) = datagram.trim().cut(' ')
   _ = try (keys.equal(token, given) catch _ { return none })
   readings = parse_readings(rest else [], Clock.now().seconds()) catch refusal {

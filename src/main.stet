@@ -8,12 +8,70 @@ import system
 import tasks
 import tzdata
 import zone { Zone }
+import server/auth_throttle
 import server/config
+import server/http
 import server/listener
 import server/saved_state
 import ./intake
 import ./state { database }
 import ./talk
+
+// Whether the connection or the datagram that's being handled has shown its token.
+spec fn is_reader() -> Bool { auth_throttle.verify_token_text returned :valid(_) }
+
+spec fn is_monitor() -> Bool { keys.equal returned some(_) }
+
+// Those are the tokens from the settings.
+claim before intake.respond(_, token) {
+  any Keys.get(name) returned found { name == "MONITOR_TOKEN" and identical(found, some(token)) }
+}
+
+claim before talk.handle_connection(_, tokens) {
+  any config.tokens_from_env(name) returned found { name == "TOKENS" and identical(found, tokens) }
+}
+
+// Only the monitor adds readings, and no other datagram is answered.
+claim before state.State.add_readings inside intake.respond { is_monitor() }
+claim before Udp.reply inside intake.handle_datagram { is_monitor() }
+
+// Only the family names groups.
+claim before state.State.set_name inside talk.handle_connection {
+  auth_throttle.verify_token_text returned :valid("family")
+}
+
+// Nothing saved is read or changed for a stranger, who is only ever sent a fixed refusal.
+claim before saved_state.Database.state inside talk.handle_connection, intake.respond {
+  is_reader() or is_monitor()
+}
+
+claim before saved_state.Database.change inside talk.handle_connection, intake.respond {
+  is_reader() or is_monitor()
+}
+
+claim before listener.Connection.send(_, bytes) inside talk.handle_connection {
+  is_reader() or bytes == "ERR auth\n" or bytes == "ERR busy\n"
+}
+
+// There's no other way to the saved data, or to a client.
+claim never uses saved_state.Store except [
+  saved_state.Database.state,
+  saved_state.Database.change,
+  saved_state.Database.attend,
+  http.Upkeep.run,
+]
+
+claim never uses Udp except [net.listen_udp, Udp.receive, Udp.reply]
+
+claim never uses network.io except [
+  listener.serve,
+  listener.Connection.read_line,
+  listener.Connection.send,
+  auth_throttle.verify_token_text,
+  talk.send_goodbye,
+  Udp.receive,
+  Udp.reply,
+]
 
 data Options is cli.Cli {
   monitor: net.Address,  // where the monitor sends its readings, over UDP

@@ -265,6 +265,25 @@ test "the family names groups, and a guest can only read" {
   })
 }
 
+test "a stranger is sent the same whatever is saved, and changes nothing" {
+  has_readings = each(false, true)
+  with_server(() => {
+    if has_readings { _ = send_levels(midnight, two_loads) }
+    requests = "NOW\nGROUPS\nDAY 2027-02-28\nRUNS 2027-02-28\nNAME 1 mine\nNAME 9 mine\n"
+    before = [ask("NOW"), ask("GROUPS")]
+    for i, first in ["", "\n", "AUTH family-012345678\n", "AUTH family-0123456789 x\n"] {
+      reply = write_bytes("stranger-{i}", "{first}{requests}", 1s)
+      expect reply.bytes() == "ERR auth\n" and reply.is_closed()
+    }
+
+    for rest in ["", "nonsense", "{midnight} 1", "{midnight + 9000} 1", "{midnight} -1"] {
+      expect send("monitor", "monitor-012345678 {rest}") == ""
+    }
+
+    expect [ask("NOW"), ask("GROUPS")] == before
+  })
+}
+
 test "a name has to be printable and unlike a report's own marks, and its group has to exist" {
   with_server(() => {
     _ = send_levels(midnight, two_loads)

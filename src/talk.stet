@@ -21,6 +21,8 @@ pub const options: listener.Options = listener.Options {
 }
 
 pub fn handle_connection(edit connection: listener.Connection, tokens: config.Tokens, home: Zone) {
+  claim before sign_in(_, known) { identical(known, tokens) }
+
   reader = sign_in(edit connection, tokens) else return
   loop {
     connection.mark_idle()  // A shutdown doesn't wait for a connection that is between requests.
@@ -39,6 +41,12 @@ pub fn handle_connection(edit connection: listener.Connection, tokens: config.To
 
 // Reads the first line, which has to be `AUTH TOKEN`. Returns the name of the token's owner.
 fn sign_in(edit connection: listener.Connection, tokens: config.Tokens) -> Text? {
+  claim before auth_throttle.verify_token_text(_, given, known) {
+    identical(known, tokens) and any listener.Connection.read_line returned line {
+      line.utf8_lossy().word_list() == ["AUTH", given]
+    }
+  }
+
   connection.mark_idle()
   line = connection.read_line(max_line_size).utf8_lossy()
   outcome: auth_throttle.Outcome<Text> = match line.words().list() {
