@@ -3,6 +3,7 @@ import keys
 import net
 import tasks
 import server/rules
+import server/saved_state
 import ./meter { Reading, UnixTime, Watts }
 import ./state { database }
 
@@ -52,6 +53,25 @@ fn respond(datagram: [u8], token: keys.Key) -> Text? {
     identical(key, token) and given == datagram.trim().cut(' ').0
   }
 
+  // What's saved is the rest of the datagram, judged by the clock, and it's confirmed only then.
+  claim before parse_readings(text, now) {
+    text == (datagram.trim().cut(' ').1 else [])
+      and any Clock.now returned clock { now == clock.seconds() }
+  }
+
+  claim before state.State.add_readings(_, readings) {
+    any parse_readings returned parsed { readings == parsed }
+  }
+
+  claim if result is some(reply) and reply.starts_with("OK") {
+    saved_state.Database.change returned _ and state.State.add_readings returned _
+  }
+
+  // A good datagram isn't turned away.
+  claim not keys.equal returned some(_)
+    or parse_readings failed _
+    or saved_state.Database.change called
+
   (given, rest) = datagram.trim().cut(' ')
   _ = try (keys.equal(token, given) catch _ { return none })
   readings = parse_readings(rest else [], Clock.now().seconds()) catch refusal {
@@ -67,7 +87,27 @@ fn respond(datagram: [u8], token: keys.Key) -> Text? {
   "OK {added} {latest.at}"
 }
 
+// The claims' own account of the limits in README.md.
+spec fn is_reading(time: [u8], power: [u8], now: Int) -> Bool {
+  time.to_int() is some(at)
+    and 946_684_800 <= at <= min(now + 300, 253_402_300_799)
+    and power.to_int() is some(watts)
+    and 0 <= watts <= 100_000
+}
+
 fn parse_readings(text: [u8], now: Int) -> List<Reading> fails Refusal {
+  spec words = text.word_list()
+  claim succeeds
+    == (words.size > 0
+      and words.size % 2 == 0
+      and every i in 0..words.size / 2 { is_reading(words[2 * i], words[2 * i + 1], now) })
+
+  claim if succeeds {
+    2 * result.size == words.size and every i, reading in result {
+      words[2 * i].to_int() == reading.at and words[2 * i + 1].to_int() == reading.watts
+    }
+  }
+
   var readings = List<Reading>()
   for pair in text.words().list().chunks(2) {
     [time, power] = pair else fail :syntax

@@ -6,6 +6,7 @@ import server/auth_throttle
 import server/config
 import server/listener
 import server/rules
+import server/saved_state
 import ./groups { GroupId, Name }
 import ./protocol { Rejection, Request }
 import ./reports
@@ -66,6 +67,9 @@ fn sign_in(edit connection: listener.Connection, tokens: config.Tokens) -> Text?
 // Returns the lines of the reply. `reader` is the name that goes with the client's token.
 fn respond(request: Request, reader: Str, home: Zone) -> List<Text> fails Rejection {
   claim if reader != "family" { save_name never called }
+  claim if reader == "family" and request is :set_name(id, name) {
+    save_name(id, name) called and (fails or save_name returned _)
+  }
 
   match request {
     :day(date) => reports.day(database.state(), date else today(home), home)
@@ -81,6 +85,11 @@ fn respond(request: Request, reader: Str, home: Zone) -> List<Text> fails Reject
 }
 
 fn save_name(id: GroupId, name: Name?) fails Rejection {
+  // A name is confirmed only once it's saved.
+  claim if succeeds {
+    saved_state.Database.change returned _ and state.State.set_name(_, id, name) returned true
+  }
+
   exists = database.change(rules.no_caller(), (state, _) => state.set_name(id, name)) catch e {
     Log.line("can't save a name: {e}")
     fail :down
