@@ -40,6 +40,11 @@ test "a brief dip doesn't set the background, and nor does an unmeasured minute"
   expect day.unexplained.joules == 0
 }
 
+test "a minute counts for the background however little of it was measured" {
+  expect break_down(midnight, [Minute {}], []).background_watts == 0
+  expect break_down(midnight, [Minute { seconds: 1, joules: 80 }], []).background_watts == 80
+}
+
 test "watt-hours add up though each line is a fraction" {
   runs = [ran("a", 0, 60, 40), ran("b", 0, 60, 40), ran("c", 0, 60, 40)]
   day = break_down(midnight, minutes_at([120]), runs)

@@ -42,6 +42,12 @@ test "a group has the average power of all its runs, and the median length of th
   expect group.watts() == 102 and group.usual_seconds() == 600
 }
 
+test "a group's usual length is the median of just its last 20 runs" {
+  var group = Group(1, run_of(100, 100, seconds: 1))
+  for seconds in 2..=30 { group.add(run_of(100, 100, seconds)) }
+  expect group.recent_seconds == List.filled_by(20, i => 11 + i) and group.usual_seconds() == 21
+}
+
 fn limit_after(lengths: [Int]) -> Int {
   var group = Group(1, run_of(100, 100, lengths[0]))
   for seconds in lengths[1..] { group.add(run_of(100, 100, seconds)) }

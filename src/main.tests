@@ -2,7 +2,7 @@
 // 2027-03-01, at 09:00 UTC.
 import server/scenarios {
   checkpoint, close, power_loss, send_sigterm, set_disk_fault, start, udp_connect_to, wait,
-  write_bytes,
+  write_bytes, write_bytes_until,
 }
 
 with scenarios
@@ -139,6 +139,7 @@ test "a day begins at the house's midnight, and is shorter when the clocks go fo
       == ["day 2027-02-28 measured 80s of 86400s", "total 20Wh 72000J"]
     expect ask("DAY")[0] == "day 2027-03-01 measured 0s of 86400s"
     expect ask("DAY 2026-03-08")[0] == "day 2026-03-08 measured 0s of 82800s"
+    expect ask("DAY 9999-12-31")[0] == "day 9999-12-31 measured 0s of 86400s"
     for date in ["0000-01-01", "9999-12-31"] { expect ask("DAY {date}")[1] == "total 0Wh 0J" }
   })
 }
@@ -192,6 +193,37 @@ test "a shutdown doesn't wait for an idle reader or for the monitor" {
     since = checkpoint()
     send_sigterm()
     expect since.exit_codes() == [0] and checkpoint().at - since.at < 1000
+  })
+}
+
+test "a shutdown doesn't wait for a client that hasn't signed in" {
+  with_server(() => {
+    _ = write_bytes("stranger", "", 1s)
+    since = checkpoint()
+    send_sigterm()
+    expect since.exit_codes() == [0] and checkpoint().at - since.at < 1000
+  })
+}
+
+test "a connection is closed after five idle minutes" {
+  with_server(() => {
+    wait(295s)
+    expect not write_bytes("family", "", 1s).is_closed()
+    wait(10s)
+    expect write_bytes("family", "", 1s).is_closed()
+  })
+}
+
+test "datagrams that arrive during a slow save are saved and answered in order" {
+  with_server(() => {
+    set_disk_fault(:slow(2s))
+    for i in 0..3 {
+      _ = write_bytes("monitor", "{monitor_token} {midnight + i} 100", 1ms)
+    }
+
+    replies =
+      write_bytes_until("monitor", "", 30s, reply => reply.bytes().count(c => c == '\n') == 3)
+    expect replies.bytes() == "OK 1 {midnight}\nOK 1 {midnight + 1}\nOK 1 {midnight + 2}\n"
   })
 }
 

@@ -38,6 +38,11 @@ test "a switch-on may differ from its switch-off by a quarter" {
   expect runs_through([50, 551, 151]) == []
 }
 
+test "a small switch-on may differ from its switch-off by 15 W" {
+  expect runs_through([50, 105, 65]) == [(0, 1)]
+  expect runs_through([50, 106, 66]) == []
+}
+
 test "a fall goes to the switch-on that's clearly closest" {
   expect runs_through([0, 1000, 2100, 1080]) == [(0, 2)]
 }
@@ -59,6 +64,31 @@ test "a switch-on isn't paired twice" { expect runs_through([1000, 1500, 1000, 5
 
 test "a load that goes off along with a larger one stops waiting" {
   expect waiting_after(steps_through([50, 550, 650, 2650, 550])) == [500]
+}
+
+test "a load has gone off with a fall if over half of it is missing, from the fall and the level" {
+  both: List<(Watts, Watts)> = [(0, 1000), (1000, 1100)]
+  expect waiting_after(both + [(1099, 1049)]) == [1000]
+  expect waiting_after(both + [(1098, 1049)]) == [1000, 100]
+  expect waiting_after(both + [(1100, 1050)]) == [1000, 100]
+}
+
+test "a load isn't taken to be off because the one beneath it has gone off" {
+  expect waiting_after([(50, 550), (550, 650), (650, 150), (450, 150)]) == [100]
+}
+
+test "a load has faded out once under half of it is left above the house's lowest level" {
+  expect waiting_after([(100, 300), (230, 199)]) == []
+  expect waiting_after([(100, 300), (231, 200)]) == [200]
+}
+
+test "the house's lowest level is forgotten after a day or two" {
+  var pairing = Pairing()
+  for day, before in [Watts(0), 500, 600] {
+    _ = pairing.add(Step { at: start + day * 86_400, before, after: 2000 })
+  }
+
+  expect pairing.waiting.map(on => on.floor) == [0, 0, 500]
 }
 
 test "a load that has faded out stops waiting once the house is quiet" {

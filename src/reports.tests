@@ -64,6 +64,14 @@ fn joules_on(line: Str) -> Int {
     else panic("a report's amounts are in its third word")
 }
 
+test "a reading is still live after exactly two minutes" {
+  var state = State()
+  _ = state.add_readings([Reading { at: midnight, watts: 70 }])
+  (seconds, freshness) = each((120, "live"), (121, "stale"))
+  expect now(state, Moment.from_seconds(midnight + seconds), Zone.new_utc())
+    == ["reading 2027-02-28T00:00:00+00:00 70W {freshness}"]
+}
+
 test "in a noisy house, each appliance gets most of its energy and hardly any more" {
   var rng = random.new(each(1, 2, 3)), state = State()
   cycles = plan_cycles(edit rng, 4)

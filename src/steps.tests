@@ -20,6 +20,11 @@ test "the first level isn't a step, and nor is a change of under 30 W" {
   expect find_steps([500, 500, 500, 529, 529, 529, 559, 559, 559]) == [(60, 30)]
 }
 
+test "a level is steady within 15 W and half a percent" {
+  expect find_steps([0, 0, 0, 2000, 2025, 2012]) == [(30, 2012)]
+  expect find_steps([0, 0, 0, 2000, 2026, 2013]) == []
+}
+
 test "a spike isn't a step" {
   expect find_steps([100, 100, 100, 900, 900, 100, 100, 100]) == []
 }

@@ -9,6 +9,7 @@ import random
 import socket
 import subprocess
 from concurrent.futures import ThreadPoolExecutor
+from pathlib import Path
 
 PORT = int(os.environ["PORT"])
 MONITOR_TOKEN = "monitor-0123456789"
@@ -19,11 +20,12 @@ DAYS = 2
 MAX_DATAGRAM_SIZE = 8192
 
 
-def launch(zone="UTC", monitor_token=MONITOR_TOKEN):
+def launch(zone="UTC", monitor_token=MONITOR_TOKEN, reader="family"):
     address = f"127.0.0.1:{PORT}"
     return subprocess.Popen(
         [os.environ["PROGRAM"], "--listen", address, "--monitor", address, "--zone", zone],
-        env={**os.environ, "MONITOR_TOKEN": monitor_token, "TOKENS": f"family:{FAMILY_TOKEN}"},
+        env={**os.environ, "MONITOR_TOKEN": monitor_token, "TOKENS": f"{reader}:{FAMILY_TOKEN}"},
+        umask=0,
         stdout=subprocess.PIPE,
     )
 
@@ -74,8 +76,11 @@ def check_day(number, powers):
 
 
 def main():
-    for bad_setting in [{"zone": "Mars/Olympus"}, {"monitor_token": "short"}]:
+    for bad_setting in [{"zone": "Mars/Olympus"}, {"monitor_token": "short"}, {"reader": "guest"}]:
         assert launch(**bad_setting).wait(60) == 2
+
+    with socket.create_server(("127.0.0.1", PORT)):
+        assert launch().wait(60) == 1
 
     powers = busiest_powers()
     server = launch()
@@ -94,6 +99,10 @@ def main():
 
         server.terminate()
         assert server.wait(60) == 0
+
+        # This machine's other users can't read what's saved, whatever the umask.
+        saved = [Path("data"), *Path("data").rglob("*")]
+        assert len(saved) > 1 and all(path.stat().st_mode & 0o077 == 0 for path in saved)
     finally:
         server.kill()
 
