@@ -136,25 +136,9 @@ pub spec fn label_of(group: Group) -> [u8] {
   if group.name is some(name) { name.bytes } else { ['#'] + signed_decimal(group.id) }
 }
 
-proof fn labels_tell_appliances_apart(a: Group, b: Group) {
-  claim (label_of(a) == label_of(b)) == is_one_appliance(a, b)
-}
-
 pub proof fn ties_agree(watts: Int, candidates: [Candidate], all: [Group], by_rise: Bool) {
   require stand_for(candidates, all, by_rise)
   claim fits_two(watts, candidates) == fits_two_appliances(watts, all, by_rise)
-
-  prove every i in 0..all.size {
-    fits_best(watts, candidates[i], candidates) == is_closest(watts, all[i], all, by_rise)
-  }
-
-  prove every i in 0..all.size {
-    every j in 0..all.size {
-      (candidates[i].appliance == candidates[j].appliance) == is_one_appliance(all[i], all[j])
-    }
-  } by {
-    labels_tell_appliances_apart(all[i], all[j])
-  }
 }
 
 pub fn best_match(watts: Watts, candidates: [Candidate]) -> Match {

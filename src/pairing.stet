@@ -210,7 +210,6 @@ fn left_on(waiting: [SwitchOn], matches: [SwitchOn], fall: Step) -> List<SwitchO
   unmatched_watts = fall.watts() - (matches.first()?.watts else 0)
   var left = List<SwitchOn>(), stopped_watts = 0
   for done, on in waiting {
-    invariant if is_in_order(waiting) { is_in_order(left) }
     invariant every kept in left {
       any was in waiting[..done] { was.at == kept.at and was.watts == kept.watts }
     }

@@ -153,6 +153,8 @@ fn State.add_to_group(edit self, run: Run) -> GroupId? {
   claim every id: GroupId { (old @groups).row(id) is none or @groups.row(id) is not none }
 
   candidates = @all_groups().map(group => group.candidate())
+
+  // For either step, a tie among the candidates is a tie among the saved groups.
   proof groups.ties_agree(run.rise, candidates, listed(@groups), false)
   proof groups.ties_agree(run.fall, candidates, listed(@groups), false)
   match groups.match_run(run, candidates) {

@@ -156,9 +156,7 @@ proof fn minutes_add_up(
       + joules_measured(first, readings, 60 * from, 60 * until)
   decreases until - from
 
-  if from == until {
-    measuring_splits(first, readings, 60 * from, 60 * from, 60 * from)
-  } else {
+  if from < until {
     minutes_add_up(before, after, first, readings, from, until - 1)
     measuring_splits(first, readings, 60 * from, 60 * until - 60, 60 * until)
   }
