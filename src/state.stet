@@ -39,9 +39,11 @@ pub State is saved_state.Stored {
     )
     proved require kept_runs
 
+    // These are proved of every change, and don't run.
     if not tx.skips_proof {
       proved require if before.is_valid() { after.is_valid() }
       proved require reopens_nothing(before, after)
+      proved require counts_only_new_time(before, after)
     }
   }
 }
@@ -68,8 +70,10 @@ pub fn State.add_readings(edit self, readings: [Reading]) -> Size {
     minutes_add_up(old @hours, @hours, old @latest, sorted, start / 60, end / 60)
   }
 
+  // What `State.rules` asks of every change.
   claim (@latest?.at else 0) >= (old @latest?.at else 0)
   claim keeps_runs(old @runs, @runs) and reopens_nothing(old self, self)
+  claim counts_only_new_time(old self, self)
   claim if (old self).is_valid() { @is_valid() }
 
   var added: Size = 0
@@ -77,6 +81,7 @@ pub fn State.add_readings(edit self, readings: [Reading]) -> Size {
   for done, reading in in_order {
     invariant (@latest?.at else 0) >= (old @latest?.at else 0)
     invariant keeps_runs(old @runs, @runs) and reopens_nothing(old self, self)
+    invariant counts_only_new_time(old self, self)
     invariant if (old self).is_valid() { @is_valid() }
     invariant @latest == latest_after(old @latest, in_order[..done])
     invariant every number: Int {
@@ -94,7 +99,7 @@ pub fn State.add_readings(edit self, readings: [Reading]) -> Size {
 }
 
 fn State.add_reading(edit self, reading: Reading) {
-  require @latest is none or @latest is some(last) and last.at < reading.at
+  require reading.at > (@latest?.at else 0)
 
   // No run begins before a silence ends, or with the reading that ends it.
   claim if old @latest is some(previous) and reading.at - previous.at > 120 {
@@ -119,8 +124,10 @@ fn State.add_reading(edit self, reading: Reading) {
     }
   }
 
+  // One reading's part of what `add_readings` claims.
   claim @latest == reading
   claim keeps_runs(old @runs, @runs) and reopens_nothing(old self, self)
+  claim counts_only_new_time(old self, self)
   claim if (old self).is_valid() { @is_valid() }
   claim every number: Int {
     minute_of(@hours, number).joules
@@ -261,6 +268,7 @@ pub fn State.running(self) -> List<Running> {
 
 // Returns the runs that were on at some time from `start` until `end`, earliest first.
 pub fn State.runs_between(self, start: Int, end: Int) -> List<SavedRun> {
+  // It has only saved runs that touch that time, it has all of them, and no two share a step.
   claim every saved in result {
     saved.run.start < end
       and if @is_valid() { start < saved.run.end and @runs.row(saved.run.end) == saved }

@@ -105,6 +105,19 @@ spec fn has_grown(
     and minute_of(after, number).joules == minute_of(before, number).joules + joules
 }
 
+// No second is counted twice, and nothing measured is lost: a minute gains only seconds that lie
+// between the two latest readings, and gains energy only with those.
+spec fn counts_only_new_time(before: State, after: State) -> Bool {
+  every number: Int {
+    was = minute_of(before.hours, number)
+    now = minute_of(after.hours, number)
+    from = max(before.latest?.at else 0, 60 * number)
+    until = min(after.latest?.at else 0, 60 * number + 60)
+    0 <= now.seconds - was.seconds <= max(until - from, 0)
+      and 0 <= now.joules - was.joules <= 100_000 * (now.seconds - was.seconds)
+  }
+}
+
 // The latest reading once `readings` have followed `first`. Of two with one time, the first counts.
 spec fn latest_after(first: Reading?, readings: [Reading]) -> Reading? {
   next = readings.last() else return first
