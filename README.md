@@ -84,21 +84,50 @@ It can't tell apart two appliances of the same power, or two that switch at the 
 doesn't follow a load that varies smoothly.
 
 ## What's proved, and what's tested
-Proved, for calls that return:
-- A day's appliances, background and unexplained rest add up exactly to the energy of its minutes,
-  in joules, and to its total in watt-hours. No appliance gets more than its runs' power times their
-  time in that day. Fetching the day's minutes and runs, and printing them, is only tested.
-- The energy between two readings is the first one's power times the time between them, or nothing
-  after a silence. Saving it in the right minutes, once, is only tested.
-- The pairing never puts a step in two runs, and pairs a fall only if every other waiting switch-on
-  that it could end is over 5 W further off. That it does pair the clear cases is only tested.
-- A run is judged a tie exactly when one of its steps fits two appliances equally well. That a tie is
-  then saved and reported as unassigned is only tested.
-- A request from a reader other than `family` never saves a name. Checking tokens is only tested.
+The proofs are about calls that return, so they don't rule out a request that panics. They take the
+libraries at their word: the store, the listener, the comparing of tokens and the time zones. What's
+proved of the saved data holds for a folder that began empty and that only this program has changed.
 
-Checked at run time: no amount is negative, steps come in order, a minute never has more than 60
-seconds, the latest reading never goes back, and a saved run never changes.
+**Energy**
+- A datagram's readings add to each minute just what they measured in it: each one's power times the
+  time until the next, and nothing for a silence, a repeat or a late reading. No change counts a
+  second twice, takes energy away, or alters a minute that had ended by the latest reading.
+- The total that `DAY` prints is all the energy that's saved from that day's start until the next
+  one's, however long the day is.
+- The appliances, background and unexplained rest add up exactly to the total, in joules and in
+  watt-hours. No appliance gets more than its own runs' power times their time in that day, so an
+  unassigned run gives none to any.
+- Only tested: printing `DAY`'s other lines, that an appliance does get its energy, the background's
+  level, and the bounds of 9999-12-31, which has no next day.
 
-The rest is only tested, including finding steps, the background, overdue loads, time zones, and that
-what's confirmed survives crashes and disk faults. In a made-up noisy house, each appliance gets at
-least 95% of the energy of the runs whose steps stand apart. It hasn't met a real monitor.
+**Runs**
+- A run is a fall and a waiting switch-on, each with its own time and size. The rise is within 15 W
+  or a quarter of the fall, and at most seven days before it.
+- A fall is paired exactly when one waiting switch-on fits it clearly best, by over 5 W and over 1%.
+  Switch-ons that fit equally well are all given up, and no later run has them.
+- The runs that are saved are just those pairs. No step is in two of them, none lasts through a
+  silence or starts with one's end, and none is ever changed or removed.
+- A run is saved with no group exactly when one of its steps fits two appliances equally well.
+- `RUNS` has one line for each saved run that touched the day, earliest first, with `?` for one that
+  has no group.
+- A load counts as on for seven days at most, and has no group if it fits two appliances equally well.
+- Only tested: finding the steps, when else a switch-on is given up, saving the right group for a run
+  that isn't a tie, the groups' averages, overdue loads, and printing `NOW`, `GROUPS` and times.
+
+**Who may do what**
+- A datagram adds readings, or gets a reply, only if its first word is the monitor's token. The rest
+  is accepted exactly when it's pairs of numbers within the limits above, and is then sent to the store.
+- Nothing saved is read or changed for a connection until it has sent `AUTH` and a reader's token.
+  Until then its handler sends only `ERR auth` or `ERR busy`.
+- Only `family` names groups. Its request is sent to the store, and changes only that group's name.
+- Readings and names are confirmed only after the store has said that they're saved.
+- Only tested: that a reader with a token gets in, parsing a request and choosing its report, the
+  numbers after the monitor's `OK`, and the text sent as a connection is dropped. Nothing checks what
+  the timing of replies gives away.
+
+Checked at run time: no amount is negative, each step is later than the last, and a minute never has
+more than 60 seconds.
+
+The rest is only tested, including that what's confirmed survives crashes and disk faults. In a
+made-up noisy house, each appliance gets at least 95% of the energy of the runs whose steps stand
+apart. It hasn't met a real monitor.
