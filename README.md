@@ -93,7 +93,7 @@ proved of the saved data holds for a folder that began empty and that only this 
   time until the next, and nothing for a silence, a repeat or a late reading. No change counts a
   second twice, takes energy away, or alters a minute that had ended by the latest reading.
 - The total that `DAY` prints is all the energy that's saved from that day's start until the next
-  one's, however long the day is.
+  one's, however long the day is. Days are taken to start on a whole minute.
 - The appliances, background and unexplained rest add up exactly to the total, in joules and in
   watt-hours. No appliance gets more than its own runs' power times their time in that day, so an
   unassigned run gives none to any.

@@ -245,6 +245,10 @@ pub fn State.group(self, id: GroupId) -> Group {
 
 // Returns what was on at the latest reading.
 pub fn State.running(self) -> List<Running> {
+  claim every load in result {
+    @latest is some(latest) and latest.at - load.on.at <= 7 * 86_400
+  }
+
   // A load that fits two appliances equally well is neither of them.
   claim every load in result {
     if groups.fits_two_appliances(load.on.watts, listed(@groups), true) { load.group is none }
