@@ -57,6 +57,18 @@ test "nested runs are listed by their starts, and only where they were on" {
   expect run_minutes(state, 0, 6) == [(3, 12)] and run_minutes(state, 9, 15) == [(3, 12)]
 }
 
+test "a load keeps its run when one that has been on for days goes off beneath it" {
+  // A heater is on for two days, with a lamp at the end of each. It goes off while an oven is on.
+  a_day: List<(Int, Int)> = [(1430, 2100), (10, 2200)]
+  var state = State()
+  _ = state.add_readings(
+    levels_from(0, [(10, 100)] + a_day + a_day + [(10, 2100), (10, 3100), (10, 1100)])
+  )
+  expect state.running().map(load => load.on.watts) == [1000]
+  _ = state.add_readings(levels_from(60 * 2920, [(3, 100)]))
+  expect run_minutes(state, 2900, 2920) == [(10, 2910), (2900, 2920)]
+}
+
 type Second = Int where 0 <= it < 600
 
 test "whatever arrives, each minute has the energy of its seconds" (sent: [(Second, meter.Watts)]) {
