@@ -126,3 +126,36 @@ test "no step is in two runs" (levels: [Hundreds]) {
   times = runs.map(run => run.0) + runs.map(run => run.1)
   expect Set.of(times).size == times.size
 }
+
+// No two of these could be taken for each other.
+table Appliance | watts: Watts {
+  lamp          | 40
+  freezer       | 100
+  television    | 300
+  oven          | 1000
+  heater        | 3000
+}
+
+type Hours = Int where 1 <= it <= 40
+
+test "unlike appliances that switch cleanly are all followed, in any order and for up to a week" (
+  base: u8,
+  switches: [(Appliance, Hours)],
+) {
+  var pairing = Pairing(), on_since = Map<Appliance, Int>(), at = start, level: Watts = base
+  for (appliance, hours) in switches {
+    at += 3600 * hours
+    if at - start > 7 * 86_400 { break }
+
+    watts = appliance.watts
+    began = on_since.swap_remove(appliance)
+    if began is none { on_since[appliance] = at }
+    after = if began is none { level + watts } else { level - watts }
+    expect pairing.add(Step { at, before: level, after })
+      == began.map(since => Run { start: since, end: at, rise: watts, fall: watts })
+
+    level = after
+    expect pairing.still_on(Reading { at, watts: level }).map(on => Int(on.at))
+      == on_since.values().sorted()
+  }
+}
