@@ -22,7 +22,7 @@ pub fn Run.seconds(self) -> Int { @end - @start }
 pub data SwitchOn {
   at: UnixTime,
   watts: Watts,
-  floor: Watts,  // the house's lowest level in the day or two before
+  floor: Watts,  // the house's lowest level in the day or two before, unless `left_on` lowers it
   below: Watts,  // the level that it was added to, less what has been switched off since
 }
 
@@ -208,20 +208,25 @@ fn left_on(waiting: [SwitchOn], matches: [SwitchOn], fall: Step) -> List<SwitchO
   }
 
   unmatched_watts = fall.watts() - (matches.first()?.watts else 0)
-  var left = List<SwitchOn>(), stopped_watts = 0
+  var left = List<SwitchOn>(), stopped_watts = 0, stopped_floor: Watts = meter.max_watts
   for done, on in waiting {
     invariant every kept in left {
       any was in waiting[..done] { was.at == kept.at and was.watts == kept.watts }
     }
 
+    // A load that has been on for days is part of a later one's floor, until it stops.
     below = max(on.below - stopped_watts, 0)
+    lowered = SwitchOn { ..on, floor: min(on.floor, stopped_floor), below }
 
     // Two things that go off together make one large fall.
     went_off_too = unmatched_watts >= on.watts / 2 and fall.after < below + on.watts / 2
-    if matches.any(each => each.at == on.at) or went_off_too or on.is_ruled_out_by(fall.after) {
+    if matches.any(each => each.at == on.at)
+        or went_off_too
+        or lowered.is_ruled_out_by(fall.after) {
       stopped_watts += on.watts
+      stopped_floor = lowered.floor
     } else {
-      left.push(SwitchOn { ..on, below })
+      left.push(lowered)
     }
   }
 
