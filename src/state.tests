@@ -69,6 +69,22 @@ test "a load keeps its run when one that has been on for days goes off beneath i
   expect run_minutes(state, 2900, 2920) == [(10, 2910), (2900, 2920)]
 }
 
+// Returns a minute at each level on the way to `to`, too close together to make a step.
+fn drift(from: Int, to: Int) -> List<(Int, Int)> {
+  List.filled_by((to - from).abs() / 5, i => (1, from + 5 * (i + 1) * (to - from).sign()))
+}
+
+test "a load that has faded out doesn't come back with the next one, or take its switch-off" {
+  // A charger fades out, and the house is quiet for ten hours. Then a kettle boils.
+  kettle = each(2000, 2100)
+  quiet = [(10, 100), (10, 2100)] + drift(2100, 100) + [(600, 100)]
+  var state = State()
+  _ = state.add_readings(levels_from(0, quiet + [(3, 100 + kettle)]))
+  expect state.running().map(load => load.on.watts) == [kettle]
+  _ = state.add_readings(levels_from(60 * 1023, [(3, kettle - 1900)]))
+  expect run_minutes(state, 0, 1440) == [(1020, 1023)]
+}
+
 type Second = Int where 0 <= it < 600
 
 test "whatever arrives, each minute has the energy of its seconds" (sent: [(Second, meter.Watts)]) {
