@@ -128,6 +128,48 @@ test "through any levels and silences, no step is in two runs and no run spans a
   }
 }
 
+table Appliance | watts: Int {
+  lamp          | 40
+  freezer       | 100
+  charger       | 300
+}
+
+type Event =
+  | switch(Appliance)
+  | creep  // The power rises with no step.
+  | fade   // All but the background goes off, with no step.
+
+test "whatever has faded out, the runs and the loads that are on are the true ones" (
+  events: [Event],
+) {
+  var state = State(), level = 100, minute = 3
+  var on_since = Map<Appliance, Int>(), true_runs = List<(Int, Int)>()
+  _ = state.add_readings(levels_from(0, [(minute, level)]))
+  for event in events {
+    before = level
+    match event {
+      :switch(appliance) => if on_since.swap_remove(appliance) is some(since) {
+        true_runs.push((since, minute))
+        level -= appliance.watts
+      } else {
+        on_since[appliance] = minute
+        level += appliance.watts
+      }
+      :creep => level += 50
+      :fade => {
+        on_since.clear()
+        level = 100
+      }
+    }
+
+    levels = (if event is :switch(_) { [] } else { drift(before, level) }) + [(3, level)]
+    minute += state.add_readings(levels_from(60 * minute, levels))
+    expect state.running().map(load => (load.on.at - midnight) / 60) == on_since.values().sorted()
+  }
+
+  expect run_minutes(state, 0, minute) == true_runs.sorted()
+}
+
 // Returns whether `State.rules` allows this edit of a State that has one run, which ends at 360.
 fn is_allowed(make_edit: fn(edit State)) -> Bool {
   var before = State()
