@@ -29,7 +29,9 @@
 - A switch-on is given up, and makes no run:
   - when a fall fits it and another switch-on equally well, even if they're of one appliance;
   - when the monitor is silent for over two minutes;
-  - when the house's level shows that it has gone off with something else, or faded out;
+  - when the house's level shows that it has gone off with something else;
+  - when it has faded out, so that a steady level leaves under half of it above the house's lowest
+    of the day or two before it;
   - after seven days, when it also leaves `NOW`;
   - when it's the oldest of 64, and another comes.
 - A run is grouped once, as it ends. One that was unassigned stays so, whatever is named later.

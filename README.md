@@ -71,7 +71,8 @@ The errors are `ERR syntax`, `ERR missing` (no such group), `ERR denied` (not th
 `ERR unknown`, `ERR long` (over 512 bytes) or five idle minutes.
 
 ## How it estimates
-- A level is steady after three readings and five seconds. A step is a change of 30 W or more.
+- A level is steady after three readings and five seconds that stay within 15 W plus half a percent.
+  A step is a change that leaves that band, and is of 30 W or more.
 - A fall is paired with the closest switch-on that's within 15 W or a quarter of it. The run's power
   is the smaller of the two steps.
 - A run joins the closest group within 10 W or 8%, or else starts a new one.

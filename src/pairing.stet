@@ -26,7 +26,7 @@ pub data SwitchOn {
   below: Watts,  // the level that it was added to, less what has been switched off since
 }
 
-// The lowest steady levels of a UTC day, and of the last day before it that had a step.
+// The lowest steady levels of a UTC day, and of the last day before it that had one.
 data Lows { day: Int = 0, current: Watts = meter.max_watts, previous: Watts = meter.max_watts }
 
 pub type Pairing { waiting: List<SwitchOn> = [], latest_step: Int = 0, lows: Lows = Lows {} }
@@ -130,7 +130,7 @@ pub fn Pairing.add(edit self, step: Step) -> Run? {
   }
 
   @latest_step = step.at
-  @lows.note(step)
+  @lows.note(step.at, min(step.before, step.after))
   @waiting.retain(on => not on.has_expired(step.at))
   if step.is_rise() {
     if @waiting.size >= max_waiting { _ = @waiting.remove(0) }
@@ -151,9 +151,18 @@ pub fn Pairing.add(edit self, step: Step) -> Run? {
 
   prove every on in matches { fits_best(step, on, old @waiting) }
   prove if (old self).is_valid() { is_in_order(@waiting) }
-  @waiting = left_on(@waiting, matches, step)
+  @waiting = left_on(@waiting, matches, fall: step.watts(), level: step.after)
   [on] = matches[..] else return none
   Run { start: on.at, end: step.at, rise: on.watts, fall: step.watts() }
+}
+
+// Takes the level at which the house is steady, and gives up the loads that have faded out of it.
+pub fn Pairing.note_level(edit self, at: UnixTime, level: Watts) {
+  claim @latest_step == old @latest_step and if (old self).is_valid() { @is_valid() }
+  claim every on in @waiting { (old self).is_waiting(on.at) }
+
+  @lows.note(at, level)
+  @waiting = left_on(@waiting, matches: [], fall: 0, level)
 }
 
 // Gives up on every switch-on, for when their switch-offs may have been missed.
@@ -195,9 +204,9 @@ fn best_matches(waiting: [SwitchOn], fall: Watts) -> List<SwitchOn> {
   waiting.filter(on => fit.is_best(fall, on.watts, sizes, tolerance: max(15, fall / 4)))
 }
 
-// Returns the switch-ons that are still waiting after a fall. If it has several matches, they're
-// all given up, since there's no telling which is still on.
-fn left_on(waiting: [SwitchOn], matches: [SwitchOn], fall: Step) -> List<SwitchOn> {
+// Returns the switch-ons that are still waiting after a fall to `level`. If it has several matches,
+// they're all given up, since there's no telling which is still on.
+fn left_on(waiting: [SwitchOn], matches: [SwitchOn], fall: Watts, level: Watts) -> List<SwitchOn> {
   claim if is_in_order(waiting) { is_in_order(result) }
   claim every on in result {
     any was in waiting { was.at == on.at and was.watts == on.watts }
@@ -207,7 +216,7 @@ fn left_on(waiting: [SwitchOn], matches: [SwitchOn], fall: Step) -> List<SwitchO
     every each in matches { each.at != on.at }
   }
 
-  unmatched_watts = fall.watts() - (matches.first()?.watts else 0)
+  unmatched_watts = fall - (matches.first()?.watts else 0)
   var left = List<SwitchOn>(), stopped_watts = 0, stopped_floor: Watts = meter.max_watts
   for done, on in waiting {
     invariant every kept in left {
@@ -219,10 +228,8 @@ fn left_on(waiting: [SwitchOn], matches: [SwitchOn], fall: Step) -> List<SwitchO
     lowered = SwitchOn { ..on, floor: min(on.floor, stopped_floor), below }
 
     // Two things that go off together make one large fall.
-    went_off_too = unmatched_watts >= on.watts / 2 and fall.after < below + on.watts / 2
-    if matches.any(each => each.at == on.at)
-        or went_off_too
-        or lowered.is_ruled_out_by(fall.after) {
+    went_off_too = unmatched_watts >= on.watts / 2 and level < below + on.watts / 2
+    if matches.any(each => each.at == on.at) or went_off_too or lowered.is_ruled_out_by(level) {
       stopped_watts += on.watts
       stopped_floor = lowered.floor
     } else {
@@ -238,8 +245,8 @@ fn SwitchOn.has_expired(self, now: UnixTime) -> Bool { now - @at > max_run_secon
 // Whether the house is using too little for this to be on, as when a charger has faded out.
 fn SwitchOn.is_ruled_out_by(self, level: Watts) -> Bool { level < @floor + @watts / 2 }
 
-fn Lows.note(edit self, step: Step) {
-  day = step.at / 86_400
+fn Lows.note(edit self, at: UnixTime, level: Watts) {
+  day = at / 86_400
   if day != @day { self = Lows { day, previous: @current } }
-  @current = min(@current, min(step.before, step.after))
+  @current = min(@current, level)
 }

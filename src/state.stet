@@ -146,7 +146,11 @@ fn State.add_reading(edit self, reading: Reading) {
   }
 
   @latest = reading
-  step = @detector.add(reading) else return
+  step = @detector.add(reading) else {
+    if @detector.steady_level() is some(level) { @pairing.note_level(reading.at, level) }
+    return
+  }
+
   run = @pairing.add(step) else return
   group = @add_to_group(run)
   @runs.insert(run.end, SavedRun { run, group })

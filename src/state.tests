@@ -85,6 +85,20 @@ test "a load that has faded out doesn't come back with the next one, or take its
   expect run_minutes(state, 0, 1440) == [(1020, 1023)]
 }
 
+test "a dip that's too short to be a level doesn't end a load" {
+  var state = State()
+  _ = state.add_readings(levels_from(0, [(3, 100), (3, 2100), (2, 0), (3, 2100), (3, 100)]))
+  expect run_minutes(state, 0, 1440) == [(3, 11)]
+}
+
+test "a small load stays on while the background drifts down as far as it did before" {
+  night = [(3, 100)] + drift(100, 60) + [(3, 60)] + drift(60, 100) + [(3, 100)]
+  night_with_lamp = night.map(((minutes, watts)) => (minutes, watts + 40))
+  var state = State()
+  _ = state.add_readings(levels_from(0, night + night_with_lamp + [(3, 100)]))
+  expect run_minutes(state, 0, 1440) == [(25, 50)]
+}
+
 type Second = Int where 0 <= it < 600
 
 test "whatever arrives, each minute has the energy of its seconds" (sent: [(Second, meter.Watts)]) {
@@ -155,7 +169,7 @@ test "whatever has faded out, the runs and the loads that are on are the true on
         on_since[appliance] = minute
         level += appliance.watts
       }
-      :creep => level += 50
+      :creep => if level < 4000 { level += 50 }  // From 5 kW, the lamp would count as noise.
       :fade => {
         on_since.clear()
         level = 100

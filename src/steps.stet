@@ -65,6 +65,11 @@ pub fn Detector.add(edit self, reading: Reading) -> Step? {
   step_between(try @previous, plateau)
 }
 
+// Returns none while the power is unsettled.
+pub fn Detector.steady_level(self) -> Watts? {
+  if @plateau is some(plateau) and plateau.is_steady { plateau.level() } else { none }
+}
+
 fn plateau_from(reading: Reading) -> Plateau {
   Plateau { since: reading.at, recent: [reading.watts] }
 }

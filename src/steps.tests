@@ -25,6 +25,11 @@ test "a level is steady within 15 W and half a percent" {
   expect find_steps([0, 0, 0, 2000, 2026, 2013]) == []
 }
 
+test "a small change on top of a large load is noise" {
+  expect find_steps([4999, 4999, 4999, 5039, 5039, 5039]) == [(30, 40)]
+  expect find_steps([5000, 5000, 5000, 5040, 5040, 5040]) == []
+}
+
 test "a spike isn't a step" {
   expect find_steps([100, 100, 100, 900, 900, 100, 100, 100]) == []
 }
