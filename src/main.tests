@@ -328,6 +328,23 @@ test "a name has to be printable and unlike a report's own marks, and its group 
   })
 }
 
+test "a name is the same whichever kind of space it's typed with" {
+  space = each("\u{a0}", "\u{3000}", " \u{202f}")
+  with_server(() => {
+    _ = send_levels(midnight, two_loads)
+    expect ask("NAME 1 washing machine") == [] and ask("NAME 2 washing{space}machine") == []
+    expect names() == ["washing machine", "washing machine"]
+  })
+}
+
+test "a name can't look empty, or hide a report's mark behind something invisible" {
+  name = each("\u{200b}", "\u{200b}#2", "\u{feff}?")
+  with_server(() => {
+    _ = send_levels(midnight, two_loads)
+    expect send("family", "NAME 1 {name}") == "ERR syntax"
+  })
+}
+
 test "a step between two groups of one appliance isn't a tie" {
   with_server(() => {
     at = send_levels(midnight, two_loads)
