@@ -39,7 +39,7 @@
   more than that percentile. It's at least six hours until the group has five runs, and exactly six
   hours for a load with no group. Loads are timed up to the latest reading.
 - `NOW` shows a load's switch-on power, which may be above the power that its run is given.
-- A name is saved in lower case, with single spaces. It has at most 100 bytes, all printable, and
-  can't begin with `#` or `?`.
+- A name is saved in lower case (with `ß` as `ss`, and `ς` as `σ`), with single spaces. It has at most
+  100 bytes, all printable, and can't begin with `#`, `?` or an invisible character.
 - A datagram's readings may be in any order. If one of them is bad, none is added.
 - Nothing is ever removed, and single readings aren't kept, only each minute's energy and the runs.

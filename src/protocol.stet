@@ -45,5 +45,10 @@ fn parse_group(text: Str) -> GroupId fails Rejection {
 
 // Case and spacing are dropped, so that "Washing  Machine" and "washing machine" are one appliance.
 fn parse_name(text: Str) -> Name fails Rejection {
-  Name.of(unicode.name_key(text.words().list().join(" "))) else fail :syntax
+  spaced = unicode.split_where(text, c => c.is_space() and not c.is_unsafe_to_print()).join(" ")
+  name = unicode.name_key(spaced.words().list().join(" "))
+
+  // This isn't one of Name's rules, since a name that's already saved may break it.
+  if name.char_list().first() is some(c) and unicode.is_default_ignorable(c) { fail :syntax }
+  Name.of(name) else fail :syntax
 }
