@@ -111,7 +111,8 @@ proved of the saved data holds for a folder that began empty and that only this 
 - A run is saved with no group exactly when one of its steps fits two appliances equally well.
 - `RUNS` has one line for each saved run that touched the day, earliest first, with `?` for one that
   has no group.
-- A load counts as on for seven days at most, and has no group if it fits two appliances equally well.
+- A waiting switch-on counts as on, unless it's over seven days old or the latest reading is too low
+  for it. It has no group if it fits two appliances equally well.
 - Only tested: finding the steps, when else a switch-on is given up, saving the right group for a run
   that isn't a tie, the groups' averages, overdue loads, and printing `NOW`, `GROUPS` and times.
 

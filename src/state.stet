@@ -249,6 +249,12 @@ pub fn State.group(self, id: GroupId) -> Group {
 
 // Returns what was on at the latest reading.
 pub fn State.running(self) -> List<Running> {
+  // No load that's still on is left out.
+  claim if @latest is some(latest) {
+    spec loads = @pairing.still_on(latest)
+    result.size == loads.size and every i, load in result { load.on == loads[i] }
+  }
+
   claim every load in result {
     @latest is some(latest) and latest.at - load.on.at <= 7 * 86_400
   }
