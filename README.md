@@ -15,7 +15,9 @@ and groups similar pairs. The family names the groups, and readers ask for repor
 - `--data` is the folder for the saved data, `data` by default. A year takes about 10 MB.
 - `TOKENS` lists the readers, as in `family:…,lodger:…`. Only `family` may name groups.
 
-Tokens aren't encrypted on their way, so keep both ports on a network that you trust.
+Give the monitor and each reader a different token, with no spaces. The server starts with a token
+that has a space in it, but never accepts it. Tokens aren't encrypted on their way, so keep both
+ports on a network that you trust.
 
 Once it's listening, in bash, boil a kettle for three minutes, name it and ask for the day:
 
@@ -46,11 +48,12 @@ since 1970, and a power is from 0 to 100,000 whole watts. A reading holds until 
 that's within two minutes. A longer silence isn't measured.
 
 Once the readings are on disk, the reply is `OK ADDED LATEST`: how many were new, and the time of
-the latest so far. A reading that isn't later than that is ignored. So to lose nothing, send every
-unconfirmed reading again with each new one.
+the latest so far. A reading that isn't later than that is ignored. So to lose nothing, always send
+the oldest unconfirmed readings, as many as fit (400 do), and hold the rest until those are confirmed.
 
 The errors are `ERR syntax`, `ERR range`, `ERR clock` (before 2000, or over five minutes ahead) and
-`ERR down` (send it again). A datagram that's too long or has the wrong token gets no reply.
+`ERR down` (send it again). One bad reading has its whole datagram refused, so leave it out of the
+next. A datagram that's too long or has the wrong token gets no reply.
 
 ## The readers' protocol
 A request is one line, and the first is `AUTH TOKEN`. A reply is `OK N` and then N lines, or an error.
