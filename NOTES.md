@@ -9,6 +9,23 @@
 - **Can the house export power?** It's taken that it can't, so a negative reading is refused.
 - **Who are the "readers"?** It's taken that they hold a token, since the reports show when the
   house is empty, and that only the family may name groups.
+- **Should a run come before the background?** It does. So a 2 kW hob that's steady at each end, and
+  pulses too fast to make steps for three hours between, takes all of those minutes. The day's
+  background then shows as 0 W, though the house never used under 100 W. The alternative is to find
+  the background from the minutes with no run, and take it out first.
+- **Should a load that's given up still be able to become overdue?** It can't. A heater that's left
+  on leaves `NOW` for good after a silence of over two minutes, or once a kettle of its power has
+  boiled. The alternative is to show it as `?` for as long as the level stays high.
+- **Should close groups merge?** They don't. A freezer of 90 W that varies by about 4 W can make groups
+  at 84 W and 94 W, and nearly half of its runs are then ties. Giving both one name mends only later
+  runs. The alternative is to merge such groups, or to judge old ties again after a naming.
+- **Which load has faded, when two are on?** Neither is given up while the level leaves room for half
+  of each by itself. So a 1 kW charger that fades out beside a 3 kW heater stays in `NOW`, and can become
+  overdue or be paired, until the heater stops. The alternative is to guess from the missing power.
+- **Should a small load be seen on top of a large one?** The band for noise grows with the level, so
+  a 40 W lamp makes no step from 5 kW up. With a narrower band, a noisy large load might never be steady.
+- **What if the monitor's clock jumps?** One reading that's five minutes ahead is accepted, and the
+  true ones of those five minutes are then ignored as late. The alternative is a smaller allowance.
 
 ## Rules that must always hold
 1. A day's appliances, background and unexplained remainder add up exactly to its measured total,
