@@ -371,7 +371,21 @@ test "whatever fails, a confirmed name is kept" {
     reply = simulate(() => send("family", "NAME 1 kettle"))
     close("family")
     sign_in("family")
-    expect names() == ["kettle", "#2"] or (reply != "OK 0" and names() == ["#1", "#2"])
+    found = names()  // An unconfirmed name may still be on its way to the disk, so ask just once.
+    expect found == ["kettle", "#2"] or (reply != "OK 0" and found == ["#1", "#2"])
+  })
+}
+
+test "a name whose sender has gone is shown once it's saved, and not before" {
+  with_server(() => {
+    _ = send_levels(midnight, two_loads)
+    set_disk_fault(:slow(2s))
+    expect write_bytes("family", "NAME 1 kettle\n", 100ms).bytes().is_empty()
+    close("family")
+    sign_in("family")
+    expect names() == ["#1", "#2"]
+    wait(10s)
+    expect names() == ["kettle", "#2"]
   })
 }
 
