@@ -119,7 +119,7 @@ test "a datagram without the monitor's token gets no reply, and adds nothing" {
 test "a reading is confirmed only once it's on disk" {
   with_server(() => {
     set_disk_fault(:full)
-    expect send_readings("{midnight} 100") == "ERR down"
+    for _ in 0..2 { expect send_readings("{midnight} 100") == "ERR down" }
     set_disk_fault(:ok)
     expect send_readings("{midnight} 100") == "OK 1 {midnight}"
 
@@ -235,7 +235,9 @@ test "whatever fails, a confirmed reading is kept, and one that's sent again cou
     sign_in("family")
     if reply.starts_with("OK") { expect ask("DAY 2027-02-28")[1] == "total 3Wh 10800J" }
 
-    _ = send_readings("{midnight + 10} 720 {midnight + 20} 0")
+    // A datagram that the network repeated has left another reply.
+    while not write_bytes("monitor", "", 1s).bytes().is_empty() {}
+    expect send_readings("{midnight + 10} 720 {midnight + 20} 0").starts_with("OK")
     expect ask("DAY 2027-02-28")[1] == "total 3Wh 10800J"
   })
 }
