@@ -9,6 +9,7 @@ with scenarios
 
 const monitor_token = "monitor-0123456789"
 const midnight = 1_803_772_800  // 2027-02-28, in UTC
+const new_year = 1_767_225_600  // 2026-01-01, in UTC
 
 fn with_server_in(zone_name: Str, scenario: fn()) {
   monitor = "MONITOR_TOKEN={monitor_token}"
@@ -42,6 +43,13 @@ fn send(client: Str, line: Str) -> Text {
 
 fn sign_in(name: Str) { expect send(name, "AUTH {name}-0123456789") == "OK 0" }
 
+fn restart() {
+  power_loss()
+  start([])
+  close("family")
+  sign_in("family")
+}
+
 // Returns the lines of a listing, after checking that its first line counts them.
 fn ask(request: Str) -> List<Text> {
   reply = send("family", request)
@@ -52,14 +60,14 @@ fn ask(request: Str) -> List<Text> {
 
 fn send_readings(readings: Str) -> Text { send("monitor", "{monitor_token} {readings}") }
 
-// Sends a reading every 20 seconds from `from`, for each level's number of minutes and watts.
-// Returns the time at which the next reading is due.
-fn send_levels(from: Int, levels: [(Int, Int)]) -> Int {
+// Sends a reading every `interval` seconds from `from`, for each level's number of minutes and
+// watts. Returns the time at which the next reading is due.
+fn send_levels(from: Int, levels: [(Int, Int)], interval: Int = 20) -> Int {
   var at = from, readings = List<Text>()
   for (minutes, watts) in levels {
-    for _ in 0..minutes * 3 {
+    for _ in 0..minutes * 60 / interval {
       readings.push("{at} {watts}")
-      at += 20
+      at += interval
     }
   }
 
@@ -270,10 +278,7 @@ test "similar runs are grouped, and one that fits two groups equally well is una
 test "a run carries on through a restart, but not through the monitor's silence" {
   with_server(() => {
     var at = send_levels(midnight, [(1, 50), (1, 550)])
-    power_loss()
-    start([])
-    close("family")
-    sign_in("family")
+    restart()
     at = send_levels(at, [(1, 50), (1, 550)])
     _ = send_levels(at + 600, [(1, 550), (1, 50)])
     expect ask("RUNS 2027-02-28") == ["run 2027-02-28T00:01:00+00:00 60s 500W #1"]
@@ -462,5 +467,56 @@ test "a reading is live for two minutes" {
     expect ask("NOW")[0].ends_with("70W live")
     wait(20s)
     expect ask("NOW")[0].ends_with("70W stale")
+  })
+}
+
+// Sends a reading each minute, from this minute of 2026-01-01.
+fn send_minutes(from: Int, levels: [(Int, Int)]) {
+  _ = send_levels(new_year + 60 * from, levels, interval: 60)
+}
+
+const forgotten_heater = "overdue 2026-01-01T00:10:00+00:00 25320s 2000W limit 21600s ?"
+
+test "a heater stays in sight when kettles of its power boil, and costs the second one nothing" {
+  with_server(() => {
+    send_minutes(0, [(10, 100), (60, 2100), (3, 4100), (360, 2100)])
+    expect ask("RUNS 2026-01-01") == [] and ask("NOW")[1..] == [forgotten_heater]
+    restart()
+    expect ask("NOW")[1..] == [forgotten_heater]
+
+    kettle = "run 2026-01-01T07:13:00+00:00 180s 2000W #1"
+    send_minutes(433, [(3, 4100), (4, 2100)])
+    expect ask("RUNS 2026-01-01") == [kettle]
+    expect ask("NOW")[1..] == ["overdue 2026-01-01T00:10:00+00:00 25740s 2000W limit 21600s ?"]
+
+    send_minutes(440, [(3, 100)])
+    expect ask("RUNS 2026-01-01") == [kettle] and ask("NOW")[1..] == []
+  })
+}
+
+test "a heater stays in sight through half an hour's silence, which isn't measured" {
+  with_server(() => {
+    send_minutes(0, [(10, 100), (60, 2100)])
+    send_minutes(99, [(334, 2100)])
+    expect ask("NOW")[1..] == [forgotten_heater]
+    expect ask("DAY 2026-01-01")[0] == "day 2026-01-01 measured 24120s of 86400s"
+  })
+}
+
+test "a heater is gone after a longer silence, or if the level afterwards is too low for it" {
+  (resumes, watts) = each((100, 2100), (99, 100))
+  with_server(() => {
+    send_minutes(0, [(10, 100), (60, 2100)])
+    send_minutes(resumes, [(433 - resumes, watts)])
+    expect ask("NOW")[1..] == []
+  })
+}
+
+test "after a silence, a fall ends the load that it fits and makes no run" {
+  with_server(() => {
+    send_minutes(0, [(10, 100), (10, 1100), (10, 1600)])
+    send_minutes(35, [(5, 1600), (3, 1100)])
+    expect ask("RUNS 2026-01-01") == []
+    expect ask("NOW")[1..] == ["running 2026-01-01T00:10:00+00:00 1920s 1000W limit 21600s ?"]
   })
 }
