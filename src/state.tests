@@ -184,6 +184,60 @@ test "whatever has faded out, the runs and the loads that are on are the true on
   expect run_minutes(state, 0, minute) == true_runs.sorted()
 }
 
+type SilentMinutes = Int where 3 <= it <= 31
+
+type Happening =
+  | on(Appliance)
+  | off(Appliance)  // The house has several of each, and the one that went on last goes off.
+  | silence(SilentMinutes)
+
+data TrueLoad { since: Int, watts: Int, is_in_doubt: Bool = false }
+
+test "through ties and silences, what's on stays in sight, and only what's sure makes a run" (
+  happenings: [Happening],
+) {
+  var state = State(), level = 100, minute = 3
+  var loads = List<TrueLoad>(), true_runs = List<(Int, Int)>()
+  _ = state.add_readings(levels_from(0, [(minute, level)]))
+  for happening in happenings.first_items(250) {  // These fit in a week.
+    match happening {
+      :on(appliance) => if level < 2500 {  // That's under 64 lamps.
+        loads.push(TrueLoad { since: minute, watts: appliance.watts })
+        level += appliance.watts
+      }
+      :off(appliance) => {
+        at = loads.find_last_where(each => each.watts == appliance.watts) else continue
+
+        // Such a fall makes no run, so it can look as if the later load has gone off with it.
+        if loads[at].is_in_doubt and loads[at..].any(each => not each.is_in_doubt) { continue }
+
+        stopped = loads.remove(at)
+        level -= stopped.watts
+        is_tie = loads.any(each => each.watts == stopped.watts and not each.is_in_doubt)
+        if not stopped.is_in_doubt and not is_tie { true_runs.push((stopped.since, minute)) }
+        for edit load in loads {
+          if load.watts == stopped.watts { load.is_in_doubt = true }
+        }
+      }
+      :silence(minutes) => {
+        minute += minutes - 1
+        if minutes > 30 { loads.clear() }
+        for edit load in loads { load.is_in_doubt = true }
+      }
+    }
+
+    minute += state.add_readings(levels_from(60 * minute, [(3, level)]))
+    listed = state.running()
+    expect listed.map(load => ((load.on.at - midnight) / 60, Int(load.on.watts)))
+      == loads.map(load => (load.since, load.watts))
+    for i, load in loads {
+      if load.is_in_doubt { expect listed[i].group is none }
+    }
+  }
+
+  expect run_minutes(state, 0, minute) == true_runs.sorted()
+}
+
 // Returns whether `State.rules` allows this edit of a State that has one run, which ends at 360.
 fn is_allowed(make_edit: fn(edit State)) -> Bool {
   var before = State()
