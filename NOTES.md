@@ -1,6 +1,10 @@
 # Notes
 
 ## Open questions about the spec
+- **What of a later load, when one in doubt goes off beneath it?** Say a 3 kW oven is on through a
+  silence, a 2 kW heater joins it, and the oven goes off. That fall makes no run, so the heater is
+  taken to have gone off with it: it leaves `NOW` and gets no run. This keeps the runs just what
+  they'd be with no load in doubt. The alternative is to put the heater in doubt too.
 - **How close is "equally well"?** Readings are noisy, so an exact tie would hardly ever happen.
   Two fits count as equal when they differ by no more than 5 W, or 1% of the step if that's more.
 - **What makes two pairs "similar"?** Only their power. If length counted too, a kettle that was
@@ -13,9 +17,6 @@
   pulses too fast to make steps for three hours between, takes all of those minutes. The day's
   background then shows as 0 W, though the house never used under 100 W. The alternative is to find
   the background from the minutes with no run, and take it out first.
-- **Should a load that's given up still be able to become overdue?** It can't. A heater that's left
-  on leaves `NOW` for good after a silence of over two minutes, or once a kettle of its power has
-  boiled. The alternative is to show it as `?` for as long as the level stays high.
 - **Should close groups merge?** They don't. A freezer of 90 W that varies by about 4 W can make groups
   at 84 W and 94 W, and nearly half of its runs are then ties. Giving both one name mends only later
   runs. The alternative is to merge such groups, or to judge old ties again after a naming.
@@ -37,20 +38,21 @@
 5. An appliance is never blamed for more than its runs could have used.
 6. A reading or a name that the server has confirmed survives a crash.
 7. Only our monitor adds readings, only our readers see them, and only we name the groups.
+8. A load in doubt never becomes a run, and never costs another load its run.
 
 ## Other rules that a user would notice
 - A run gets its energy only once it has ended. Until then that energy is unexplained or background,
   so an earlier day's parts can still change. Its total doesn't.
 - Where a minute's energy is too little for all of its runs, the one that started first comes first.
 - If the power is unsettled around a step, that time is left outside the run.
-- A switch-on is given up, and makes no run:
-  - when a fall fits it and another switch-on equally well, even if they're of one appliance;
-  - when the monitor is silent for over two minutes;
+- Switch-ons that fit a fall equally well make no run, even if they're of one appliance.
+- A load, in doubt or not, leaves `NOW` and makes no run:
+  - when the monitor is silent for over 1,800 seconds;
   - when the house's level shows that it has gone off with something else;
   - when it has faded out, so that a steady level leaves under half of it above the house's lowest
     of the day or two before it;
-  - after seven days, when it also leaves `NOW`;
-  - when it's the oldest of 64, and another comes.
+  - after seven days;
+  - when it's the oldest of 65 that are waiting for their falls, or of more than 64 in doubt.
 - A run is grouped once, as it ends. One that was unassigned stays so, whatever is named later.
 - A load's limit is twice the 90th percentile of its group's last 20 runs, and at least five minutes
   more than that percentile. It's at least six hours until the group has five runs, and exactly six

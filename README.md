@@ -66,8 +66,8 @@ A request is one line, and the first is `AUTH TOKEN`. A reply is `OK N` and then
 | `NOW` | `reading TIME 2120W live`, or `stale` after two minutes. Then `running START 60s 2000W limit 480s kettle` for each load that's on, with `overdue` in place of `running` if it has been on unusually long |
 | `NAME 1 kettle`, `UNNAME 1` | None. Groups with the same name are one appliance, on past days too |
 
-A group with no name is shown as `#1`, and a run that's unassigned as `?`. Joules are exact, and each
-line's watt-hours are rounded up or down so that they add up too.
+A group with no name is shown as `#1`, and an unassigned run or a load in doubt as `?`. Joules are
+exact, and each line's watt-hours are rounded up or down so that they add up too.
 
 The errors are `ERR syntax`, `ERR missing` (no such group), `ERR denied` (not the family) and
 `ERR down` (the name may not have been saved). The connection is closed after `ERR auth`, `ERR busy`,
@@ -81,11 +81,16 @@ The errors are `ERR syntax`, `ERR missing` (no such group), `ERR denied` (not th
 - A run joins the closest group within 10 W or 8%, or else starts a new one.
 - Two fits are equally good if they're within 5 W or 1% of each other. The step is then unassigned,
   and its energy isn't given to any appliance.
+- When a fall fits several switch-ons equally well, the newest is taken to have stopped, and the
+  others are in doubt. A silence of up to 30 minutes leaves every load in doubt, and a longer one
+  ends them all.
+- A load in doubt stays in `NOW`, with a limit of six hours, but makes no run. It leaves at a fall
+  that fits it and no waiting switch-on. Of several that fit equally well, the newest leaves.
 - The background is the power that 95% of the day's minutes reach, once the runs are taken out.
 - A load is overdue after twice the length of its group's long runs (NOTES.md has the details).
 
 It can't tell apart two appliances of the same power, or two that switch at the same moment, and it
-doesn't follow a load that varies smoothly.
+doesn't follow a load that varies smoothly. A load in doubt may not be the one that's really on.
 
 ## What's proved, and what's tested
 The proofs are about calls that return, so they don't rule out a request that panics. They take the
@@ -108,16 +113,26 @@ proved of the saved data holds for a folder that began empty and that only this 
 - A run is a fall and a waiting switch-on, each with its own time and size. The rise is within 15 W
   or a quarter of the fall, and at most seven days before it.
 - A fall is paired exactly when one waiting switch-on fits it clearly best, by over 5 W and over 1%.
-  Switch-ons that fit equally well are all given up, and no later run has them.
+  Switch-ons that fit equally well stop waiting, and no later run has them.
 - The runs that are saved are just those pairs. No step is in two of them, none lasts through a
   silence or starts with one's end, and none is ever changed or removed.
 - A run is saved with no group exactly when one of its steps fits two appliances equally well.
 - `RUNS` has one line for each saved run that touched the day, earliest first, with `?` for one that
   has no group.
-- A waiting switch-on counts as on, unless it's over seven days old or the latest reading is too low
-  for it. It has no group if it fits two appliances equally well.
 - Only tested: finding the steps, when else a switch-on is given up, saving the right group for a run
-  that isn't a tie, the groups' averages, overdue loads, and printing `NOW`, `GROUPS` and times.
+  that isn't a tie, the groups' averages, and printing `GROUPS` and times.
+
+**Loads that are on**
+- A load that's waiting or in doubt counts as on, unless it's over seven days old or the latest
+  reading is too low for it. It has no group if it's in doubt, or fits two appliances equally well.
+- A load in doubt never becomes a run. Each step makes the same run, and leaves the same switch-ons
+  waiting, as if no load were in doubt.
+- A fall puts in doubt only switch-ons that it fits equally well, and never the newest of them. It
+  puts the rest in doubt, and a silence of up to 30 minutes puts every load in doubt. Each stays so
+  until a longer silence, unless a fall fits it and no waiting switch-on, it's over seven days old,
+  the level has no room for half of it, or 64 others are in doubt.
+- Only tested: timing the silence, that a load in doubt does leave and which one, overdue loads, and
+  printing `NOW`.
 
 **Who may do what**
 - A datagram adds readings, or gets a reply, only if its first word is the monitor's token. The rest

@@ -1,4 +1,5 @@
-// Pairs each switch-on with a plausible switch-off.
+// Pairs each switch-on with a plausible switch-off, and keeps in sight the loads that may still be
+// on but can no longer be paired.
 import server/store
 import ./fit
 import ./meter { Reading, UnixTime, Watts }
@@ -9,6 +10,12 @@ pub const max_run_seconds = 7 * 86_400
 
 // When more switch-ons than this are waiting, the oldest is given up.
 const max_waiting = 64
+
+// When more loads than this are in doubt, the oldest leaves.
+const max_in_doubt = 64
+
+// After a longer silence than this, no load is taken to be still on.
+const max_silence_seconds = 1800
 
 // Two steps, which are known by their times, and their sizes.
 pub data Run { start: UnixTime, end: UnixTime, rise: Watts, fall: Watts } where start < end
@@ -29,7 +36,12 @@ pub data SwitchOn {
 // The lowest steady levels of a UTC day, and of the last day before it that had one.
 data Lows { day: Int = 0, current: Watts = meter.max_watts, previous: Watts = meter.max_watts }
 
-pub type Pairing { waiting: List<SwitchOn> = [], latest_step: Int = 0, lows: Lows = Lows {} }
+pub type Pairing {
+  waiting: List<SwitchOn> = [],
+  latest_step: Int = 0,
+  lows: Lows = Lows {},
+  in_doubt: List<SwitchOn> = [],  // loads that a tie or a silence may or may not have ended
+}
   claim every on in @waiting { on.at <= @latest_step }
 
 pub Pairing is store.Row
@@ -43,8 +55,10 @@ pub spec fn Pairing.is_waiting(self, at: Int) -> Bool {
   any on in @waiting { on.at == at }
 }
 
-// This is true of a new Pairing, and stays so.
-pub spec fn Pairing.is_valid(self) -> Bool { is_in_order(@waiting) }
+// This is true of a new Pairing, and stays so. A load in doubt is spent, so it never becomes a run.
+pub spec fn Pairing.is_valid(self) -> Bool {
+  is_in_order(@waiting) and is_in_order(@in_doubt) and every on in @in_doubt { @is_spent(on.at) }
+}
 
 spec fn is_in_order(ons: [SwitchOn]) -> Bool {
   every j in 0..ons.size {
@@ -75,6 +89,20 @@ spec fn fits_best(step: Step, on: SwitchOn, all: [SwitchOn]) -> Bool {
   could_end(step, on) and every other in all {
     if could_end(step, other) { not is_clearly_worse(step, on, other) }
   }
+}
+
+// Whether `level` has room for half of this load, above what was beneath it.
+spec fn has_room(level: Int, on: SwitchOn) -> Bool {
+  level >= max(on.floor, on.below) + on.watts / 2
+}
+
+spec fn includes(ons: [SwitchOn], on: SwitchOn) -> Bool {
+  any each in ons { each.at == on.at and each.watts == on.watts }
+}
+
+// Whether this load is among the `doubts`, or there's no place left for it.
+spec fn is_kept(on: SwitchOn, doubts: [SwitchOn]) -> Bool {
+  includes(doubts, on) or doubts.size == 64
 }
 
 // Whether this run could be made of one load's switch-on and switch-off.
@@ -119,6 +147,31 @@ pub fn Pairing.add(edit self, step: Step) -> Run? {
     if fits_best(step, on, old @waiting) { @is_spent(on.at) }
   }
 
+  // Just those but the newest are put in doubt, and each stays if the level has room for it.
+  claim if (old self).is_valid() {
+    every on in old @waiting {
+      spec is_tied = fits_best(step, on, old @waiting)
+        and any newer in old @waiting { on.at < newer.at and fits_best(step, newer, old @waiting) }
+
+      if is_tied {
+        is_kept(on, @in_doubt) or not has_room(step.after, on)
+      } else {
+        not includes(@in_doubt, on)
+      }
+    }
+  }
+
+  // So does a load that was in doubt, unless it's too old, or the fall fits it and none that waits.
+  claim if (old self).is_valid() {
+    every on in old @in_doubt {
+      spec may_end = could_end(step, on)
+        and every other in old @waiting { not could_end(step, other) }
+      if step.at - on.at <= 7 * 86_400 and has_room(step.after, on) and not may_end {
+        is_kept(on, @in_doubt)
+      }
+    }
+  }
+
   // Each rise starts to wait, nothing else does, and a switch-on keeps its size while it waits.
   claim if drop(step) < 0 {
     any on in @waiting { on.at == step.at }
@@ -132,6 +185,7 @@ pub fn Pairing.add(edit self, step: Step) -> Run? {
   @latest_step = step.at
   @lows.note(step.at, min(step.before, step.after))
   @waiting.retain(on => not on.has_expired(step.at))
+  @in_doubt.retain(on => not on.has_expired(step.at))
   if step.is_rise() {
     if @waiting.size >= max_waiting { _ = @waiting.remove(0) }
     floor = min(@lows.current, @lows.previous)
@@ -151,9 +205,66 @@ pub fn Pairing.add(edit self, step: Step) -> Run? {
 
   prove every on in matches { fits_best(step, on, old @waiting) }
   prove if (old self).is_valid() { is_in_order(@waiting) }
+  prove if matches.size == 1 { clearly_ends(step, matches[0], old @waiting) }
+  prove if (old self).is_valid() and matches.size > 1 {
+    matches[0].at < matches[1].at
+      and every on in old @waiting { not clearly_ends(step, on, old @waiting) }
+  }
+
+  prove if (old self).is_valid() { @is_valid() }
+  prove every on in old @in_doubt {
+    if step.at - on.at <= 7 * 86_400 { @in_doubt.has(on) }
+  }
+
+  prove if any on in old @waiting { could_end(step, on) } { matches.size > 0 } by {
+    spec closest = @waiting.min_by(each => misfit(step, each))
+    prove closest is some(best) and is_closest(drop(step), best, @waiting)
+  }
+
+  // A load in doubt gets only a fall that no waiting switch-on fits. The newest fit has stopped.
+  fits = if matches.is_empty() { best_matches(@in_doubt, step.watts()) } else { copy matches }
+  stopped = fits.last_items(1)
+  doubted = @in_doubt + matches
+  prove if (old self).is_valid() {
+    every on in matches {
+      stopped.all(each => each.at != on.at) == any newer in matches { on.at < newer.at }
+    }
+  }
+
+  prove if (old self).is_valid() {
+    every on in old @waiting { doubted.any(each => each.at == on.at) == matches.has(on) }
+  }
+
+  prove if (old self).is_valid() {
+    every on in @in_doubt {
+      if stopped.any(each => each.at == on.at) { matches.is_empty() and could_end(step, on) }
+    }
+  }
+
+  @in_doubt = @left_in_doubt(doubted, stopped, fall: step.watts(), level: step.after)
+  prove if (old self).is_valid() {
+    every on in old @waiting {
+      if includes(@in_doubt, on) {
+        matches.has(on) and any newer in matches { on.at < newer.at }
+      }
+    }
+  }
+
+  prove every on in matches { (old @waiting).has(on) }
   @waiting = left_on(@waiting, matches, fall: step.watts(), level: step.after)
   [on] = matches[..] else return none
   Run { start: on.at, end: step.at, rise: on.watts, fall: step.watts() }
+}
+
+// A step makes the same run, and leaves the same switch-ons waiting, as if no load were in doubt.
+// This is only here for its claim.
+pub fn doubts_cost_no_run(take pairing: Pairing, step: Step) -> Bool {
+  require step.at > pairing.latest_step
+  claim result
+
+  var without = Pairing { ..pairing, in_doubt: [] }
+  pairing.add(step) == without.add(step)
+    and without == Pairing { ..pairing, in_doubt: without.in_doubt }
 }
 
 // Takes the level at which the house is steady, and gives up the loads that have faded out of it.
@@ -161,29 +272,57 @@ pub fn Pairing.note_level(edit self, at: UnixTime, level: Watts) {
   claim @latest_step == old @latest_step and if (old self).is_valid() { @is_valid() }
   claim every on in @waiting { (old self).is_waiting(on.at) }
 
+  // A load stays in doubt while the level has room for it.
+  claim if (old self).is_valid() {
+    every on in old @in_doubt {
+      if has_room(level, on) { is_kept(on, @in_doubt) }
+    }
+  }
+
   @lows.note(at, level)
+  if not @in_doubt.is_empty() {
+    @in_doubt = @left_in_doubt(@in_doubt, stopped: [], fall: 0, level)
+  }
+
   @waiting = left_on(@waiting, matches: [], fall: 0, level)
 }
 
-// Gives up on every switch-on, for when their switch-offs may have been missed.
-pub fn Pairing.give_up(edit self) {
+// Takes a silence, in which any switch-off may have been missed, so that no load can be paired.
+pub fn Pairing.note_silence(edit self, seconds: Int) {
   claim every at: Int {
     if (old self).is_spent(at) { @is_spent(at) }
   }
 
-  claim @waiting.is_empty()
+  claim @waiting.is_empty() and if (old self).is_valid() { @is_valid() }
 
+  // A short silence loses no load, and a long one ends them all.
+  claim if seconds <= 1800 {
+    every on in old @waiting + old @in_doubt { is_kept(on, @in_doubt) }
+  } else {
+    @in_doubt.is_empty()
+  }
+
+  @in_doubt = if seconds > max_silence_seconds { [] } else { @loads().last_items(max_in_doubt) }
   @waiting.clear()
 }
 
-// Returns the switch-ons that seem to be still on at this reading, oldest first.
+// Returns the loads that seem to be still on at this reading, in doubt or not, oldest first.
 pub fn Pairing.still_on(self, latest: Reading) -> List<SwitchOn> {
-  claim every on in result { @waiting.has(on) }
-  claim every on in @waiting {
+  claim every on in result { @waiting.has(on) or @in_doubt.has(on) }
+  claim if @is_valid() { is_in_order(result) }
+  claim every on in @waiting + @in_doubt {
     result.has(on) == (latest.at - on.at <= 7 * 86_400 and latest.watts >= on.floor + on.watts / 2)
   }
 
-  @waiting.filter(on => not on.has_expired(latest.at) and not on.is_ruled_out_by(latest.watts))
+  @loads().filter(on => not on.has_expired(latest.at) and not on.is_ruled_out_by(latest.watts))
+}
+
+pub fn Pairing.is_in_doubt(self, on: SwitchOn) -> Bool { @in_doubt.has(on) }
+
+fn Pairing.loads(self) -> List<SwitchOn> {
+  claim if @is_valid() { is_in_order(result) }
+
+  (@waiting + @in_doubt).sorted_by(on => on.at)
 }
 
 spec fn is_closest(fall: Int, on: SwitchOn, all: [SwitchOn]) -> Bool {
@@ -204,8 +343,7 @@ fn best_matches(waiting: [SwitchOn], fall: Watts) -> List<SwitchOn> {
   waiting.filter(on => fit.is_best(fall, on.watts, sizes, tolerance: max(15, fall / 4)))
 }
 
-// Returns the switch-ons that are still waiting after a fall to `level`. If it has several matches,
-// they're all given up, since there's no telling which is still on.
+// Returns the switch-ons that are left after a fall to `level`. All of its matches are taken out.
 fn left_on(waiting: [SwitchOn], matches: [SwitchOn], fall: Watts, level: Watts) -> List<SwitchOn> {
   claim if is_in_order(waiting) { is_in_order(result) }
   claim every on in result {
@@ -216,11 +354,19 @@ fn left_on(waiting: [SwitchOn], matches: [SwitchOn], fall: Watts, level: Watts) 
     every each in matches { each.at != on.at }
   }
 
+  claim every on in waiting {
+    if has_room(level, on) and matches.all(each => each.at != on.at) { includes(result, on) }
+  }
+
   unmatched_watts = fall - (matches.first()?.watts else 0)
   var left = List<SwitchOn>(), stopped_watts = 0, stopped_floor: Watts = meter.max_watts
   for done, on in waiting {
     invariant every kept in left {
       any was in waiting[..done] { was.at == kept.at and was.watts == kept.watts }
+    }
+
+    invariant every was in waiting[..done] {
+      if has_room(level, was) and matches.all(each => each.at != was.at) { includes(left, was) }
     }
 
     // A load that has been on for days is part of a later one's floor, until it stops.
@@ -238,6 +384,32 @@ fn left_on(waiting: [SwitchOn], matches: [SwitchOn], fall: Watts, level: Watts) 
   }
 
   left
+}
+
+// Returns those of `doubted` that are left after a fall to `level`. They're judged among all the
+// loads, since a waiting one that stops beneath them lowers the level that they need.
+fn Pairing.left_in_doubt(
+  self,
+  doubted: [SwitchOn],
+  stopped: [SwitchOn],
+  fall: Watts,
+  level: Watts,
+) -> List<SwitchOn> {
+  claim if @is_valid() { is_in_order(result) }
+  claim every on in result {
+    doubted.any(each => each.at == on.at) and stopped.all(each => each.at != on.at)
+  }
+
+  claim every on in doubted {
+    if (@waiting.has(on) or @in_doubt.has(on))
+        and has_room(level, on)
+        and stopped.all(each => each.at != on.at) {
+      is_kept(on, result)
+    }
+  }
+
+  left = left_on(@loads(), stopped, fall, level)
+  left.filter(on => doubted.any(each => each.at == on.at)).last_items(max_in_doubt)
 }
 
 fn SwitchOn.has_expired(self, now: UnixTime) -> Bool { now - @at > max_run_seconds }

@@ -119,6 +119,95 @@ test "the oldest switch-on makes way when too many are waiting" {
   expect waiting.size == 64 and waiting[0] == 101
 }
 
+// Returns the minute and the power of each load in doubt, after a step each minute. There's a short
+// silence between the two lists of levels.
+fn doubts_after(levels: [Watts], later: [Watts] = []) -> List<(Int, Int)> {
+  var pairing = Pairing()
+  _ = pair(edit pairing, steps_through(levels))
+  if not later.is_empty() { pairing.note_silence(121) }
+  for (before, after) in steps_through(later) {
+    _ = pairing.add(Step { at: pairing.latest_step + 60, before, after })
+  }
+
+  pairing.in_doubt.map(on => ((on.at - start) / 60, Int(on.watts)))
+}
+
+test "of the switch-ons that fit a fall equally well, all but the newest stay in doubt" {
+  expect doubts_after([0, 1000, 1300, 2305, 3300, 2300]) == [(0, 1000), (2, 1005)]
+}
+
+test "a tie doesn't keep a load that the level rules out" {
+  (level, doubts) = each((500, 1), (499, 0))
+  var pairing = Pairing()
+  _ = pair(edit pairing, [(0, 1000), (1000, 2000), (level + 1000, level)])
+  expect pairing.in_doubt.size == doubts
+}
+
+test "a fall ends the load in doubt that fits it best, or the newest of equal ones" {
+  expect doubts_after([500, 1500, 2600], later: [2600, 1600]) == [(1, 1100)]
+  expect doubts_after([500, 1500, 2510], later: [2510, 1510]) == [(0, 1000)]
+}
+
+test "a load in doubt doesn't get a fall that a waiting switch-on fits, however badly" {
+  expect doubts_after([0, 1000], later: [1000, 2250, 1250]) == [(0, 1000)]
+}
+
+test "a load in doubt leaves when it goes off along with a larger one" {
+  expect doubts_after([50, 550, 650], later: [650, 2650, 550]) == [(0, 500)]
+}
+
+test "a load stays in doubt when a waiting one beneath it stops" {
+  // The last fall fits nothing, and would rule out a load that still stood on 3,000 W.
+  var pairing = Pairing()
+  _ = pair(edit pairing, steps_through([0, 3000, 4000, 5000, 4000, 1000]) + [(1600, 1000)])
+  expect pairing.in_doubt.map(on => on.watts) == [1000]
+}
+
+test "a load that a tie leaves in doubt outlasts a days-old one beneath it" {
+  var pairing = Pairing()
+  _ = pairing.add(Step { at: start, before: 100, after: 3100 })
+  for day in 1..=2 { pairing.note_level(start + day * 86_400, 3100) }
+  for i, (before, after) in steps_through([3100, 4100, 5100, 4100, 1100]) {
+    _ = pairing.add(Step { at: start + 2 * 86_400 + 60 * i, before, after })
+  }
+
+  expect pairing.still_on(Reading { at: start + 3 * 86_400, watts: 1100 }).map(on => on.watts)
+    == [1000]
+}
+
+test "a load stays in doubt through a silence of 1,800 seconds, and no longer one" {
+  extra = each(0, 1)
+  var pairing = Pairing()
+  _ = pair(edit pairing, steps_through([0, 1000, 2000, 1000, 1300]))
+  pairing.note_silence(1800 + extra)
+  expect pairing.in_doubt.map(on => on.watts) == if extra == 0 { [1000, 300] } else { [] }
+}
+
+test "a load is in doubt for a week at most, and then takes no other's fall" {
+  extra = each(0, 1)
+  var pairing = Pairing()
+  _ = pair(edit pairing, steps_through([0, 1000, 2100]))
+  pairing.note_silence(121)
+  at = start + 7 * 86_400 + extra
+  expect pairing.still_on(Reading { at, watts: 2100 }).size == 2 - extra
+  _ = pairing.add(Step { at, before: 2100, after: 1100 })
+  expect pairing.in_doubt.size == 1 - extra
+}
+
+test "the oldest load makes way when a tie or a silence puts too many in doubt" {
+  rises = List.filled_by(65, i => Watts(100 * i))
+  expect doubts_after(rises, later: [6400]).map(doubt => doubt.0) == List.filled_by(64, i => i)
+  tied = doubts_after(rises, later: [6400, 7400, 8400, 7400])
+  expect tied.map(doubt => doubt.0) == List.filled_by(64, i => i + 1)
+
+  var pairing = Pairing()
+  _ = pair(edit pairing, steps_through(rises))
+  pairing.note_silence(121)
+  _ = pairing.add(Step { at: start + 64 * 60, before: 6400, after: 7400 })
+  pairing.note_silence(121)
+  expect pairing.in_doubt.map(on => ((on.at - start) / 60, Int(on.watts))) == tied
+}
+
 type Hundreds = Int where 0 <= it <= 6
 
 test "no step is in two runs" (levels: [Hundreds]) {

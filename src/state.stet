@@ -13,7 +13,7 @@ data Hour { minutes: [Minute; 60] = [Minute {}; 60] }
 // A run has no group if it was left unassigned.
 pub data SavedRun { run: Run, group: GroupId? }
 
-// A load that's on now. It has no group if it fits none, or two equally well.
+// A load that's on now. It has no group if it's in doubt, or fits none, or two equally well.
 pub data Running { on: SwitchOn, group: Group? }
 
 pub type State {
@@ -141,7 +141,7 @@ fn State.add_reading(edit self, reading: Reading) {
     // Anything may have been switched while the monitor was silent.
     if meter.is_gap(previous, reading) {
       @detector = Detector()
-      @pairing.give_up()
+      @pairing.note_silence(reading.at - previous.at)
     }
   }
 
@@ -259,7 +259,11 @@ pub fn State.running(self) -> List<Running> {
     @latest is some(latest) and latest.at - load.on.at <= 7 * 86_400
   }
 
-  // A load that fits two appliances equally well is neither of them.
+  // A load in doubt is no appliance's, and one that fits two equally well is neither of them.
+  claim every load in result {
+    if @pairing.is_in_doubt(load.on) { load.group is none }
+  }
+
   claim every load in result {
     if groups.fits_two_appliances(load.on.watts, listed(@groups), true) { load.group is none }
   }
@@ -275,8 +279,8 @@ pub fn State.running(self) -> List<Running> {
   }
 
   @pairing.still_on(latest).map(on => match groups.best_match(on.watts, candidates) {
-    :group(id) => Running { on, group: @group(id) }
-    :tie | :nothing => Running { on, group: none }
+    :group(id) if not @pairing.is_in_doubt(on) => Running { on, group: @group(id) }
+    :group(_) | :tie | :nothing => Running { on, group: none }
   })
 }
 

@@ -184,6 +184,15 @@ test "whatever has faded out, the runs and the loads that are on are the true on
   expect run_minutes(state, 0, minute) == true_runs.sorted()
 }
 
+test "a fall that makes no run gives up a later load above it, whether or not it ends one in doubt" {
+  // An oven is on through a silence. A heater joins it, and the oven goes off first.
+  silent_minutes = each(3, 31)
+  var state = State()
+  _ = state.add_readings(levels_from(0, [(3, 100), (3, 3100)]))
+  _ = state.add_readings(levels_from(60 * (5 + silent_minutes), [(3, 3100), (3, 5100), (3, 2100)]))
+  expect state.running().is_empty()
+}
+
 type SilentMinutes = Int where 3 <= it <= 31
 
 type Happening =
