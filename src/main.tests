@@ -520,3 +520,45 @@ test "after a silence, a fall ends the load that it fits and makes no run" {
     expect ask("NOW")[1..] == ["running 2026-01-01T00:10:00+00:00 1920s 1000W limit 21600s ?"]
   })
 }
+
+// Sends a reading every ten seconds from the start of 2026-01-01. It's 100 W for `before` minutes,
+// then a hob pulses for three hours between two steady minutes, and it's 100 W for `after` minutes.
+fn send_hob(before: Int, after: Int) {
+  var at = send_levels(new_year, [(before, 100), (1, 2100)], interval: 10)
+  for _ in 0..180 * 3 {
+    expect send_readings("{at} 100 {at + 10} 2100").starts_with("OK")
+    at += 20
+  }
+
+  at = send_levels(at, [(1, 2100), (after, 100)], interval: 10)
+  expect send_readings("{at} 100").starts_with("OK")
+}
+
+test "a pulsing hob doesn't take the background's energy" {
+  with_server(() => {
+    send_hob(before: 1080, after: 178)
+    expect ask("RUNS 2026-01-01") == ["run 2026-01-01T18:00:00+00:00 10920s 2000W #1"]
+    expect ask("DAY 2026-01-01")[1..] == [
+      "total 5466Wh 19680000J",
+      "appliance 3066Wh 11040000J #1",
+      "background 2400Wh 8640000J 100W",
+      "unexplained 0Wh 0J",
+    ]
+  })
+}
+
+test "the background comes first on a day with 60 quiet minutes" {
+  with_server(() => {
+    send_hob(before: 30, after: 30)
+    expect ask("DAY 2026-01-01")[2..]
+      == ["appliance 3066Wh 11040000J #1", "background 404Wh 1452000J 100W", "unexplained 0Wh 0J"]
+  })
+}
+
+test "the runs come first on a day with 59 quiet minutes" {
+  with_server(() => {
+    send_hob(before: 30, after: 29)
+    expect ask("DAY 2026-01-01")[2..]
+      == ["appliance 3366Wh 12120000J #1", "background 0Wh 0J 0W", "unexplained 102Wh 366000J"]
+  })
+}
