@@ -104,3 +104,35 @@ test "in a noisy house, each appliance gets most of its energy and hardly any mo
     expect (watts - background_watts).abs() <= 5
   }
 }
+
+type Kilowatts = Int where 1 <= it <= 3
+type Pulses = Int where 0 <= it <= 20
+type Second = Int where 0 <= it < 60
+
+test "with an hour of quiet, a day has the background that it always used, whatever pulses" (
+  base: u8,
+  spells: [(Kilowatts, Pulses)],
+  offset: Second,
+) {
+  // There's a reading each minute. A spell is steady at each end, and pulses in between.
+  var powers = List.filled(61, 0), used = Map<Int, Int>()
+  for (kilowatts, pulses) in spells.first_items(25) {  // These fit in a day.
+    watts = 1000 * kilowatts
+    powers.append(List.filled(3, watts))
+    for _ in 0..pulses { powers.append([0, watts]) }
+    powers.append([watts, watts, 0, 0, 0])
+    used.get_or_insert(watts, 0) += 60 * watts * (5 + pulses)
+  }
+
+  var state = State()
+  _ = state.add_readings(List.filled_by(powers.size, i => Reading {
+    at: midnight + offset + 60 * i,
+    watts: Int(base) + powers[i],
+  }))
+
+  lines = day(state, time.date(Moment.from_seconds(midnight)), Zone.new_utc())
+  [.., background, unexplained] = lines[..] else panic("a day's report ends with these")
+  expect background.ends_with(" {Int(base) * 60 * (powers.size - 1)}J {base}W")
+  expect lines[2..lines.size - 2].map(line => joules_on(line)).sorted() == used.values().sorted()
+  expect joules_on(unexplained) == 0
+}
