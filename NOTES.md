@@ -13,10 +13,6 @@
 - **Can the house export power?** It's taken that it can't, so a negative reading is refused.
 - **Who are the "readers"?** It's taken that they hold a token, since the reports show when the
   house is empty, and that only the family may name groups.
-- **Should a run come before the background?** It does. So a 2 kW hob that's steady at each end, and
-  pulses too fast to make steps for three hours between, takes all of those minutes. The day's
-  background then shows as 0 W, though the house never used under 100 W. The alternative is to find
-  the background from the minutes with no run, and take it out first.
 - **Should close groups merge?** They don't. A freezer of 90 W that varies by about 4 W can make groups
   at 84 W and 94 W, and nearly half of its runs are then ties. Giving both one name mends only later
   runs. The alternative is to merge such groups, or to judge old ties again after a naming.
@@ -42,7 +38,7 @@
 
 ## Other rules that a user would notice
 - A run gets its energy only once it has ended. Until then that energy is unexplained or background,
-  so an earlier day's parts can still change. Its total doesn't.
+  and its minutes count as quiet, so an earlier day's parts can still change. Its total doesn't.
 - Where a minute's energy is too little for all of its runs, the one that started first comes first.
 - If the power is unsettled around a step, that time is left outside the run.
 - Switch-ons that fit a fall equally well make no run, even if they're of one appliance.

@@ -86,11 +86,16 @@ The errors are `ERR syntax`, `ERR missing` (no such group), `ERR denied` (not th
   ends them all.
 - A load in doubt stays in `NOW`, with a limit of six hours, but makes no run. It leaves at a fall
   that fits it and no waiting switch-on. Of several that fit equally well, the newest leaves.
-- The background is the power that 95% of the day's minutes reach, once the runs are taken out.
+- A minute is quiet if any of it was measured and no run touches it, assigned or not. On a day with
+  at least 60 of them, the background is the power that 95% of them reach. It's taken out of every
+  measured minute first, as far as that minute's energy goes, and the runs share the rest.
+- On a day with fewer, the runs come first, and the background is the power that 95% of the measured
+  minutes still reach.
 - A load is overdue after twice the length of its group's long runs (NOTES.md has the details).
 
 It can't tell apart two appliances of the same power, or two that switch at the same moment, and it
-doesn't follow a load that varies smoothly. A load in doubt may not be the one that's really on.
+doesn't follow a load that varies smoothly. A load in doubt may not be the one that's really on, and
+a day with few quiet minutes can still show too little background.
 
 ## What's proved, and what's tested
 The proofs are about calls that return, so they don't rule out a request that panics. They take the
@@ -106,6 +111,8 @@ proved of the saved data holds for a folder that began empty and that only this 
 - The appliances, background and unexplained rest add up exactly to the total, in joules and in
   watt-hours. No appliance gets more than its own runs' power times their time in that day, so an
   unassigned run gives none to any.
+- On a day with at least 60 quiet minutes, the background gets its power from every measured minute,
+  as far as that minute's energy goes, whatever ran then.
 - Only tested: printing `DAY`'s other lines, that an appliance does get its energy, the background's
   level, and the bounds of 9999-12-31, which has no next day.
 

@@ -2,7 +2,11 @@
 import ./meter { Minute }
 import ./pairing { Run }
 
-pub data AssignedRun { appliance: Text, run: Run }
+// With fewer quiet minutes than this, a day's background is found from what its runs leave.
+const min_quiet_minutes = 60
+
+// A run has no appliance if it's unassigned.
+pub data LabeledRun { appliance: Text?, run: Run }
 
 // `watt_hours` is `joules` rounded up or down, whichever makes the day's amounts add up.
 pub data Amount { joules: Int, watt_hours: Int }
@@ -23,15 +27,31 @@ pub spec fn most_used(run: Run, start: Int, end: Int) -> Int {
   min(run.rise, run.fall) * max(min(run.end, end) - max(run.start, start), 0)
 }
 
-pub spec fn most_used_by(appliance: Str, runs: [AssignedRun], start: Int, end: Int) -> Int {
+pub spec fn most_used_by(appliance: Text, runs: [LabeledRun], start: Int, end: Int) -> Int {
   runs.sum(each => if each.appliance == appliance { most_used(each.run, start, end) } else { 0 })
+}
+
+spec fn is_touched(minute_start: Int, runs: [LabeledRun]) -> Bool {
+  any each in runs {
+    each.run.start < minute_start + 60 and minute_start < each.run.end
+  }
+}
+
+spec fn quiet_count(start: Int, minutes: [Minute], runs: [LabeledRun]) -> Int {
+  range_list(0, minutes.size)
+    .count(i => minutes[i].seconds > 0 and not is_touched(start + 60 * i, runs))
+}
+
+// The energy that these minutes have for a constant power, if nothing else is taken from them.
+spec fn joules_up_to(watts: Int, minutes: [Minute]) -> Int {
+  minutes.sum(minute => min(minute.joules, watts * minute.seconds))
 }
 
 spec fn joules_in(minutes: [Minute]) -> Int { minutes.sum(minute => minute.joules) }
 
 // `minutes` is the day, which begins at `start`. Each part is taken out of the energy that was
 // measured in the same minute, so a wrong guess about a run can't use up the rest of the day.
-pub fn break_down(start: Int, minutes: [Minute], runs: [AssignedRun]) -> Breakdown {
+pub fn break_down(start: Int, minutes: [Minute], runs: [LabeledRun]) -> Breakdown {
   claim result.total.joules == minutes.sum(minute => minute.joules)
   claim result.total.watt_hours == result.total.joules / 3600
   claim result.total.joules
@@ -48,10 +68,23 @@ pub fn break_down(start: Int, minutes: [Minute], runs: [AssignedRun]) -> Breakdo
     share.amount.joules <= most_used_by(share.appliance, runs, start, start + 60 * minutes.size)
   }
 
+  // On a day with an hour of quiet, no run takes any of the background's energy.
+  claim if quiet_count(start, minutes, runs) >= 60 {
+    result.background.joules == joules_up_to(result.background_watts, minutes)
+  }
+
+  quiet = quiet_minutes(start, minutes, runs)
   var left = copy minutes
-  used = take_appliances(edit left, start, runs)
-  background_watts = constant_watts(left)
-  background = take_background(edit left, background_watts)
+  (background_watts, background, used) = if quiet.size >= min_quiet_minutes {
+    watts = constant_watts(quiet)
+    joules = take_background(edit left, watts)
+    (watts, joules, take_appliances(edit left, start, runs))
+  } else {
+    by_appliance = take_appliances(edit left, start, runs)
+    watts = constant_watts(left)
+    (watts, take_background(edit left, watts), by_appliance)
+  }
+
   unexplained = left.sum(minute => minute.joules)
 
   shares = shares_of(used)
@@ -65,9 +98,28 @@ pub fn break_down(start: Int, minutes: [Minute], runs: [AssignedRun]) -> Breakdo
   }
 }
 
+// Returns the minutes of which some was measured, and that no run touches.
+fn quiet_minutes(start: Int, minutes: [Minute], runs: [LabeledRun]) -> List<Minute> {
+  claim result.size == quiet_count(start, minutes, runs)
+
+  var untouched = copy minutes
+  for done, each in runs {
+    invariant untouched.size == minutes.size and every i in 0..minutes.size {
+      untouched[i] == if is_touched(start + 60 * i, runs[..done]) { Minute {} } else { minutes[i] }
+    }
+
+    first = max((each.run.start - start).floor_div(60), 0)
+    for index in first..min((each.run.end - start).ceil_div(60), minutes.size) {
+      untouched[index] = Minute {}
+    }
+  }
+
+  untouched.filter(minute => minute.seconds > 0)
+}
+
 // Returns each appliance's joules. Where a minute has too little for all its runs, the first is
 // served first.
-fn take_appliances(edit left: List<Minute>, start: Int, runs: [AssignedRun]) -> Map<Text, Int> {
+fn take_appliances(edit left: List<Minute>, start: Int, runs: [LabeledRun]) -> Map<Text, Int> {
   claim left.size == old left.size
     and joules_in(left) + result.values().sum() == joules_in(old left)
   claim every appliance, joules in result {
@@ -75,7 +127,7 @@ fn take_appliances(edit left: List<Minute>, start: Int, runs: [AssignedRun]) -> 
   }
 
   var used = Map<Text, Int>()
-  for at, assigned in runs {
+  for at, each in runs {
     invariant left.size == old left.size
       and joules_in(left) + used.values().sum() == joules_in(old left)
     invariant every appliance: Text {
@@ -84,8 +136,9 @@ fn take_appliances(edit left: List<Minute>, start: Int, runs: [AssignedRun]) -> 
         <= most_used_by(appliance, runs[..at], start, start + 60 * left.size)
     }
 
-    joules = take_run(edit left, start, assigned.run)
-    used[assigned.appliance] = (used.get(assigned.appliance) else 0) + joules
+    appliance = each.appliance else continue
+    joules = take_run(edit left, start, each.run)
+    used[appliance] = (used.get(appliance) else 0) + joules
   }
 
   used
@@ -117,7 +170,8 @@ fn constant_watts(minutes: [Minute]) -> Int {
 }
 
 fn take_background(edit left: List<Minute>, watts: Int) -> Int {
-  claim joules_in(left) + result == joules_in(old left)
+  claim left.size == old left.size and joules_in(left) + result == joules_in(old left)
+  claim result == joules_up_to(watts, old left)
 
   var joules = 0
   for index in 0..left.size {

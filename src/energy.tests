@@ -4,8 +4,8 @@ fn minutes_at(powers: [Int]) -> List<Minute> {
   powers.map(watts => Minute { seconds: 60, joules: 60 * watts })
 }
 
-fn ran(appliance: Str, from: Int, until: Int, watts: meter.Watts) -> AssignedRun {
-  AssignedRun {
+fn ran(appliance: Text?, from: Int, until: Int, watts: meter.Watts) -> LabeledRun {
+  LabeledRun {
     appliance,
     run: Run { start: midnight + from, end: midnight + until, rise: watts, fall: watts },
   }
@@ -43,6 +43,27 @@ test "a brief dip doesn't set the background, and nor does an unmeasured minute"
 test "a minute counts for the background however little of it was measured" {
   expect break_down(midnight, [Minute {}], []).background_watts == 0
   expect break_down(midnight, [Minute { seconds: 1, joules: 80 }], []).background_watts == 80
+}
+
+test "a minute is quiet if any of it was measured and no run touches it, assigned or not" {
+  minutes = minutes_at([1, 2, 3, 4, 5, 6]) + [Minute {}, Minute { seconds: 1, joules: 420 }]
+  runs = [ran("a", -600, 1, 50), ran(none, 120, 180, 50), ran("b", 299, 301, 50)]
+  expect quiet_minutes(midnight, minutes, runs).map(minute => minute.joules / 60) == [2, 4, 7]
+  expect quiet_minutes(midnight, minutes, [ran(none, -9000, 9000, 50)]) == []
+}
+
+test "the background is what 95% of the quiet minutes reach, and takes no more than a minute has" {
+  quiet = [10, 20, 30, 80] + List.filled(56, 100)
+  day = break_down(midnight, minutes_at([50, 500, 0] + quiet), [ran("hob", 0, 180, 2000)])
+  expect day.background_watts == 80 and day.background.joules == 60 * (50 + 80 + 60 + 57 * 80)
+  expect joules_of(day) == [("hob", 60 * 420)] and day.unexplained.joules == 60 * 56 * 20
+}
+
+test "an unassigned run can leave a day too few quiet minutes for the background to come first" {
+  (tie_ends, hob_watts) = each((120, 900), (121, 1000))
+  runs = [ran("hob", 0, 60, 2000), ran(none, 60, tie_ends, 40)]
+  day = break_down(midnight, minutes_at([1000, 140] + List.filled(60, 100)), runs)
+  expect joules_of(day) == [("hob", 60 * hob_watts)]
 }
 
 test "watt-hours add up though each line is a fraction" {

@@ -1,7 +1,7 @@
 // Writes the lines that readers are sent. Nothing here waits or changes the state.
 import time
 import zone { Zone }
-import ./energy { Amount, AssignedRun }
+import ./energy { Amount, LabeledRun }
 import ./groups { default_limit_seconds }
 import ./meter { UnixTime }
 import ./state { SavedRun, State }
@@ -51,7 +51,7 @@ pub fn day(state: State, date: time.Date, home: Zone) -> List<Text> {
 
   (start, end) = bounds_of(date, home)
   minutes = state.minutes_between(start, end)
-  parts = energy.break_down(start, minutes, assigned(state, state.runs_between(start, end)))
+  parts = energy.break_down(start, minutes, labeled(state, state.runs_between(start, end)))
 
   var lines: List<Text> = [
     "day {date} measured {minutes.sum(minute => minute.seconds)}s of {end - start}s",
@@ -66,8 +66,8 @@ pub fn day(state: State, date: time.Date, home: Zone) -> List<Text> {
   lines
 }
 
-// Returns those of `all` that have an appliance.
-fn assigned(state: State, all: [SavedRun]) -> List<AssignedRun> {
+fn labeled(state: State, all: [SavedRun]) -> List<LabeledRun> {
+  claim result.size == all.size and every i, each in result { each.run == all[i].run }
   claim every appliance: Text {
     every start: Int {
       every end: Int {
@@ -77,8 +77,8 @@ fn assigned(state: State, all: [SavedRun]) -> List<AssignedRun> {
     }
   }
 
-  all.filter_map(saved => {
-    saved.group.map(id => AssignedRun { appliance: state.group(id).appliance(), run: saved.run })
+  all.map(saved => {
+    LabeledRun { appliance: saved.group.map(id => state.group(id).appliance()), run: saved.run }
   })
 }
 
