@@ -562,3 +562,42 @@ test "the runs come first on a day with 59 quiet minutes" {
       == ["appliance 3366Wh 12120000J #1", "background 0Wh 0J 0W", "unexplained 102Wh 366000J"]
   })
 }
+
+// Sends ten readings at each power, from the start of 2026-01-01.
+fn send_tens(powers: [Int]) { send_minutes(0, powers.map(watts => (10, watts))) }
+
+fn last_run() -> Text { ask("RUNS 2026-01-01").last() else "" }
+
+test "a run that fits two groups equally well is an appliance's for as long as both have its name" {
+  with_server(() => {
+    run = "run 2026-01-01T00:50:00+00:00 600s 90W"
+    send_tens([100, 184, 100, 196, 100, 190, 100])
+    expect last_run() == "{run} ?"
+    expect ask("NAME 1 freezer") == [] and last_run() == "{run} ?"
+    expect ask("NAME 2 freezer") == [] and last_run() == "{run} freezer"
+
+    restart()
+    expect last_run() == "{run} freezer"
+    expect ask("DAY 2026-01-01")[2..]
+      == ["appliance 45Wh 162000J freezer", "background 115Wh 414000J 100W", "unexplained 0Wh 0J"]
+    expect ask("GROUPS")
+      == ["group 1 84W runs 1 usually 600s freezer", "group 2 96W runs 1 usually 600s freezer"]
+
+    expect ask("UNNAME 2") == [] and last_run() == "{run} ?"
+    expect ask("DAY 2026-01-01").last() == "unexplained 15Wh 54000J"
+  })
+}
+
+test "a tie is an appliance's only once the groups of both its steps have that name" {
+  last_named = each(1, 2, 3)
+  with_server(() => {
+    run = "run 2026-01-01T01:10:00+00:00 600s 90W"
+    send_tens([100, 184, 100, 196, 100, 212, 100, 204, 114])
+    for id in 1..=3 {
+      if id != last_named { expect ask("NAME {id} freezer") == [] }
+    }
+
+    expect last_run() == "{run} ?"
+    expect ask("NAME {last_named} freezer") == [] and last_run() == "{run} freezer"
+  })
+}
