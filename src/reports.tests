@@ -136,3 +136,55 @@ test "with an hour of quiet, a day has the background that it always used, whate
   expect lines[2..lines.size - 2].map(line => joules_on(line)).sorted() == used.values().sorted()
   expect joules_on(unexplained) == 0
 }
+
+type Rise = Int where 80 <= it <= 120
+type Surge = Int where -15 <= it <= 15
+type SmallId = Int where 1 <= it <= 4
+
+type Event = run(Rise, Surge) | rename(SmallId, Load?)
+
+// Returns the groups that a small step fits best.
+fn best_groups(state: State, watts: Int) -> List<Int> {
+  offs = state.all_groups().map(group => (Int(group.id), (group.watts() - watts).abs()))
+  offs.filter(((_, off)) => off <= 10 and offs.all(other => off <= other.1 + 5)).map(each => each.0)
+}
+
+test "whatever is run and named, a tie is an appliance's just while all its groups have that name" (
+  events: [Event],
+) {
+  // The house begins with an hour at 0 W, so that no run's energy is taken for background.
+  var state = State(), minute = 0, level = 1500
+  var powers = List.filled(60, 0) + List.filled(3, level), made = List<(List<Int>, Int)>()
+  for event in events.first_items(60) {  // These leave the level high enough for any fall.
+    match event {
+      :run(rise, surge) => {
+        fall = rise - surge
+        fitted = best_groups(state, rise) + best_groups(state, fall)
+        powers.append(List.filled(3, level + rise) + List.filled(3, level + surge))
+        level += surge
+        for watts in powers[minute..] {
+          minute += state.add_readings([Reading { at: midnight + 60 * minute, watts }])
+        }
+
+        saved = state.runs_between(midnight, midnight + 86_400).last() else panic("it made a run")
+        made.push((if saved.group is some(id) { [Int(id)] } else { fitted }, 180 * min(rise, fall)))
+      }
+      :rename(id, load) => _ = state.set_name(id, load.map(each => "{each.name}"))
+    }
+
+    var labels = List<Text>(), used = Map<Text, Int>()
+    for (ids, joules) in made {
+      appliances = ids.map(id => state.group(id).appliance())
+      is_one = appliances.all(each => each == appliances[0])
+      labels.push(if is_one { appliances[0] } else { "?" })
+      if is_one { used.get_or_insert(appliances[0], 0) += joules }
+    }
+
+    date = time.date(Moment.from_seconds(midnight))
+    expect runs(state, date, Zone.new_utc()).map(line => last_word(line)) == labels
+    shares = day(state, date, Zone.new_utc()).filter(line => line.starts_with("appliance"))
+    expect Map.of_pairs(shares.map(line => (last_word(line), joules_on(line)))) == used
+  }
+}
+
+fn last_word(line: Str) -> Text { "{line.words().last() else ""}" }
