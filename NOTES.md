@@ -13,9 +13,6 @@
 - **Can the house export power?** It's taken that it can't, so a negative reading is refused.
 - **Who are the "readers"?** It's taken that they hold a token, since the reports show when the
   house is empty, and that only the family may name groups.
-- **Should close groups merge?** They don't. A freezer of 90 W that varies by about 4 W can make groups
-  at 84 W and 94 W, and nearly half of its runs are then ties. Giving both one name mends only later
-  runs. The alternative is to merge such groups, or to judge old ties again after a naming.
 - **Which load has faded, when two are on?** Neither is given up while the level leaves room for half
   of each by itself. So a 1 kW charger that fades out beside a 3 kW heater stays in `NOW`, and can become
   overdue or be paired, until the heater stops. The alternative is to guess from the missing power.
@@ -30,7 +27,7 @@
 2. The total is what the monitor measured. No second is counted twice, however often a reading is
    sent, and nothing is made up for a time when the monitor was silent.
 3. Each step belongs to at most one run.
-4. A step that fits two appliances equally well is left unassigned.
+4. A step that fits two appliances equally well is left unassigned, and a saved run never changes.
 5. An appliance is never blamed for more than its runs could have used.
 6. A reading or a name that the server has confirmed survives a crash.
 7. Only our monitor adds readings, only our readers see them, and only we name the groups.
@@ -49,7 +46,8 @@
     of the day or two before it;
   - after seven days;
   - when it's the oldest of 65 that are waiting for their falls, or of more than 64 in doubt.
-- A run is grouped once, as it ends. One that was unassigned stays so, whatever is named later.
+- A run is grouped once, as it ends, and keeps its group. Later runs and new groups don't change
+  which groups a tie has. A tie that an earlier release saved has none, and stays `?`.
 - A load's limit is twice the 90th percentile of its group's last 20 runs, and at least five minutes
   more than that percentile. It's at least six hours until the group has five runs, and exactly six
   hours for a load with no group. Loads are timed up to the latest reading.

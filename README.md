@@ -81,6 +81,10 @@ The errors are `ERR syntax`, `ERR missing` (no such group), `ERR denied` (not th
 - A run joins the closest group within 10 W or 8%, or else starts a new one.
 - Two fits are equally good if they're within 5 W or 1% of each other. The step is then unassigned,
   and its energy isn't given to any appliance.
+- A run that's tied between groups keeps all those that either of its steps fitted best. For as long
+  as they all have one name, it's that appliance's in `RUNS` and `DAY`, on past days too. `GROUPS`'
+  figures and the limits never count it. Groups don't merge by themselves, so give one name to those
+  of an appliance that has split.
 - When a fall fits several switch-ons equally well, the newest is taken to have stopped, and the
   others are in doubt. A silence of up to 30 minutes leaves every load in doubt, and a longer one
   ends them all.
@@ -123,9 +127,10 @@ proved of the saved data holds for a folder that began empty and that only this 
   Switch-ons that fit equally well stop waiting, and no later run has them.
 - The runs that are saved are just those pairs. No step is in two of them, none lasts through a
   silence or starts with one's end, and none is ever changed or removed.
-- A run is saved with no group exactly when one of its steps fits two appliances equally well.
-- `RUNS` has one line for each saved run that touched the day, earliest first, with `?` for one that
-  has no group.
+- A run is saved with no group exactly when one of its steps fits two appliances equally well. It's
+  then saved with just the groups that either step fits best.
+- `RUNS` has one line for each saved run that touched the day, earliest first. It ends with the run's
+  group's name or number. For a tie it ends with the name that all of its groups have, or else `?`.
 - Only tested: finding the steps, when else a switch-on is given up, saving the right group for a run
   that isn't a tie, the groups' averages, and printing `GROUPS` and times.
 

@@ -124,6 +124,15 @@ pub spec fn is_closest(watts: Int, group: Group, all: [Group], by_rise: Bool) ->
   }
 }
 
+pub spec fn are_best_for(run: Run, ids: [GroupId], all: [Group]) -> Bool {
+  every id: GroupId {
+    ids.has(id) == any group in all {
+      group.id == id
+        and (is_closest(run.rise, group, all, false) or is_closest(run.fall, group, all, false))
+    }
+  }
+}
+
 pub spec fn stand_for(candidates: [Candidate], all: [Group], by_rise: Bool) -> Bool {
   candidates.size == all.size and every i in 0..all.size {
     candidates[i].group == all[i].id
@@ -156,13 +165,11 @@ pub fn best_match(watts: Watts, candidates: [Candidate]) -> Match {
     }
   }
 
-  // The tolerance allows for the mains voltage, which moves every load by several percent.
-  tolerance = max(10, watts * 8 / 100)
   sizes = candidates.map(each => each.watts)
   closest = candidates.min_by(each => (each.watts - watts).abs()) else return :nothing
-  if not fit.is_best(watts, closest.watts, sizes, tolerance) { return :nothing }
+  if not is_best(watts, closest.watts, sizes) { return :nothing }
   has_rival = candidates.any(each => {
-    each.appliance != closest.appliance and fit.is_best(watts, each.watts, sizes, tolerance)
+    each.appliance != closest.appliance and is_best(watts, each.watts, sizes)
   })
 
   if has_rival { :tie } else { :group(closest.group) }
@@ -174,4 +181,21 @@ pub fn match_run(run: Run, candidates: [Candidate]) -> Match {
 
   if best_match(max(run.rise, run.fall), candidates) is :tie { return :tie }
   best_match(run.watts(), candidates)
+}
+
+// Returns the groups that either of a run's steps fits best.
+pub fn best_for(run: Run, all: [Group]) -> List<GroupId> {
+  claim are_best_for(run, result, all)
+
+  sizes = all.map(group => group.watts())
+  fitted = all.filter(group => {
+    is_best(run.rise, group.watts(), sizes) or is_best(run.fall, group.watts(), sizes)
+  })
+
+  fitted.map(group => group.id)
+}
+
+// The tolerance allows for the mains voltage, which moves every load by several percent.
+fn is_best(watts: Watts, candidate: Watts, all: [Watts]) -> Bool {
+  fit.is_best(watts, candidate, all, tolerance: max(10, watts * 8 / 100))
 }

@@ -396,7 +396,7 @@ test "a name whose sender has gone is shown once it's saved, and not before" {
   })
 }
 
-test "a day's report splits a run at midnight, joins groups of one name, and doesn't explain a tie" {
+test "a day's report splits a run at midnight, and joins groups of one name, with their tie" {
   with_server(() => {
     _ = send_levels(midnight - 240, [
       (1, 60),
@@ -424,7 +424,7 @@ test "a day's report splits a run at midnight, joins groups of one name, and doe
 
     expect ask("NAME 1 oven") == [] and ask("NAME 2 oven") == []
     expect ask("DAY 2027-02-28")[2..4]
-      == ["appliance 160Wh 576000J oven", "background 17Wh 63600J 60W"]
+      == ["appliance 265Wh 954000J oven", "background 17Wh 63600J 60W"]
   })
 }
 

@@ -77,9 +77,7 @@ fn labeled(state: State, all: [SavedRun]) -> List<LabeledRun> {
     }
   }
 
-  all.map(saved => {
-    LabeledRun { appliance: saved.group.map(id => state.group(id).appliance()), run: saved.run }
-  })
+  all.map(saved => LabeledRun { appliance: state.appliance(saved), run: saved.run })
 }
 
 fn in_units(amount: Amount) -> Text { "{amount.watt_hours}Wh {amount.joules}J" }
@@ -99,7 +97,7 @@ pub fn runs(state: State, date: time.Date, home: Zone) -> List<Text> {
   (start, end) = bounds_of(date, home)
   state.runs_between(start, end).map(saved => {
     run = saved.run
-    appliance = saved.group.map(id => state.group(id).appliance()) else unassigned
+    appliance = state.appliance(saved) else unassigned
     "run {local_time(run.start, home)} {run.seconds()}s {run.watts()}W {appliance}"
   })
 }

@@ -10,8 +10,9 @@ import ./steps { Detector }
 
 data Hour { minutes: [Minute; 60] = [Minute {}; 60] }
 
-// A run has no group if it was left unassigned.
-pub data SavedRun { run: Run, group: GroupId? }
+// A tie has no group. It's `tied` to those that its steps fitted best as it ended, or to none if an
+// earlier release saved it.
+pub data SavedRun { run: Run, group: GroupId?, tied: List<GroupId> = [] }
 
 // A load that's on now. It has no group if it's in doubt, or fits none, or two equally well.
 pub data Running { on: SwitchOn, group: Group? }
@@ -124,6 +125,13 @@ fn State.add_reading(edit self, reading: Reading) {
     }
   }
 
+  // Such a tie is saved with just the groups that either of its steps fits best.
+  claim every at: Int {
+    if (old @runs).row(at) is none and @runs.row(at) is some(saved) and saved.group is none {
+      groups.are_best_for(saved.run, saved.tied, listed(old @groups))
+    }
+  }
+
   // One reading's part of what `add_readings` claims.
   claim @latest == reading
   claim keeps_runs(old @runs, @runs) and reopens_nothing(old self, self)
@@ -153,7 +161,8 @@ fn State.add_reading(edit self, reading: Reading) {
 
   run = @pairing.add(step) else return
   group = @add_to_group(run)
-  @runs.insert(run.end, SavedRun { run, group })
+  tied = if group is none { groups.best_for(run, @all_groups()) } else { [] }
+  @runs.insert(run.end, SavedRun { run, group, tied })
 }
 
 // Returns the run's group, which is a new one if it's unlike any so far.
@@ -245,6 +254,22 @@ pub fn State.all_groups(self) -> List<Group> {
 
 pub fn State.group(self, id: GroupId) -> Group {
   @groups.get(id) else panic("a group is never removed")
+}
+
+// Returns whose run this is, by today's names. It's none if the run is unassigned.
+pub fn State.appliance(self, saved: SavedRun) -> Text? {
+  claim result?.bytes == @appliance_of(saved)
+
+  // A tie is never blamed on one appliance while it might be another's.
+  claim if saved.group is none and result is some(appliance) {
+    saved.tied.size > 0 and every id in saved.tied {
+      @groups.row(id) is some(group) and group.name is some(name) and name == appliance
+    }
+  }
+
+  if saved.group is some(id) { return @group(id).appliance() }
+  name = try @group(try saved.tied.first()).name
+  if saved.tied.all(id => @group(id).name == name) { name } else { none }
 }
 
 // Returns what was on at the latest reading.

@@ -247,6 +247,16 @@ test "through ties and silences, what's on stays in sight, and only what's sure 
   expect run_minutes(state, 0, minute) == true_runs.sorted()
 }
 
+test "a tie that was saved without its groups stays unassigned, whatever is named" {
+  var state = State()
+  powers = [100, 184, 100, 196, 100, 190, 100]
+  _ = state.add_readings(levels_from(0, powers.map(watts => (3, watts))))
+  expect state.set_name(1, "freezer") and state.set_name(2, "freezer")
+  tie = state.runs_between(midnight, midnight + 86_400)[2]
+  expect tie.tied == [1, 2] and state.appliance(tie) == "freezer"
+  expect state.appliance(SavedRun { run: tie.run, group: none }) is none
+}
+
 // Returns whether `State.rules` allows this edit of a State that has one run, which ends at 360.
 fn is_allowed(make_edit: fn(edit State)) -> Bool {
   var before = State()

@@ -75,8 +75,9 @@ spec fn is_tie(run: Run, table: store.Table<GroupId, Group>) -> Bool {
 
 // What the reports call a run's appliance. It's none if the run is unassigned.
 pub spec fn State.appliance_of(self, saved: SavedRun) -> [u8]? {
-  group = try @groups.row(try saved.group)
-  groups.label_of(group)
+  if saved.group is some(id) { return groups.label_of(try @groups.row(id)) }
+  name = try @groups.row(try saved.tied.last())?.name
+  if every id in saved.tied { @groups.row(id)?.name == name } { name.bytes } else { none }
 }
 
 // What's saved for a minute, by its number since 1970.
