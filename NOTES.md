@@ -5,21 +5,6 @@
   silence, a 2 kW heater joins it, and the oven goes off. That fall makes no run, so the heater is
   taken to have gone off with it: it leaves `NOW` and gets no run. This keeps the runs just what
   they'd be with no load in doubt. The alternative is to put the heater in doubt too.
-- **How close is "equally well"?** Readings are noisy, so an exact tie would hardly ever happen.
-  Two fits count as equal when they differ by no more than 5 W, or 1% of the step if that's more.
-- **What makes two pairs "similar"?** Only their power. If length counted too, a kettle that was
-  left on would become a new group, and not a kettle that's running unusually long. The price is
-  that two appliances of the same power share a group.
-- **Can the house export power?** It's taken that it can't, so a negative reading is refused.
-- **Who are the "readers"?** It's taken that they hold a token, since the reports show when the
-  house is empty, and that only the family may name groups.
-- **Which load has faded, when two are on?** Neither is given up while the level leaves room for half
-  of each by itself. So a 1 kW charger that fades out beside a 3 kW heater stays in `NOW`, and can become
-  overdue or be paired, until the heater stops. The alternative is to guess from the missing power.
-- **Should a small load be seen on top of a large one?** The band for noise grows with the level, so
-  a 40 W lamp makes no step from 5 kW up. With a narrower band, a noisy large load might never be steady.
-- **What if the monitor's clock jumps?** One reading that's five minutes ahead is accepted, and the
-  true ones of those five minutes are then ignored as late. The alternative is a smaller allowance.
 
 ## Rules that must always hold
 1. A day's appliances, background and unexplained remainder add up exactly to its measured total,
@@ -46,6 +31,10 @@
     of the day or two before it;
   - after seven days;
   - when it's the oldest of 65 that are waiting for their falls, or of more than 64 in doubt.
+- Two loads that are on are each judged alone. So a 1 kW charger that fades out beside a 3 kW heater
+  stays in `NOW`, and can become overdue or be paired, until the heater stops.
+- The band for noise grows with the level, so a 40 W lamp makes no step from 5 kW up.
+- Groups go by power alone, so a kettle that's left on is a long run of the kettle, not a new group.
 - A run is grouped once, as it ends, and keeps its group. Later runs and new groups don't change
   which groups a tie has. A tie that an earlier release saved has none, and stays `?`.
 - A load's limit is twice the 90th percentile of its group's last 20 runs, and at least five minutes
@@ -55,4 +44,6 @@
 - A name is saved in lower case (with `ß` as `ss`, and `ς` as `σ`), with single spaces. It has at most
   100 bytes, all printable, and can't begin with `#`, `?` or an invisible character.
 - A datagram's readings may be in any order. If one of them is bad, none is added.
+- The house is taken not to export power, so a negative reading is refused.
+- After a reading that's up to five minutes ahead, the true ones of those minutes are ignored as late.
 - Nothing is ever removed, and single readings aren't kept, only each minute's energy and the runs.
