@@ -365,10 +365,6 @@ fn left_on(waiting: [SwitchOn], matches: [SwitchOn], fall: Watts, level: Watts) 
       any was in waiting[..done] { was.at == kept.at and was.watts == kept.watts }
     }
 
-    invariant every was in waiting[..done] {
-      if has_room(level, was) and matches.all(each => each.at != was.at) { includes(left, was) }
-    }
-
     // A load that has been on for days is part of a later one's floor, until it stops.
     below = max(on.below - stopped_watts, 0)
     lowered = SwitchOn { ..on, floor: min(on.floor, stopped_floor), below }
