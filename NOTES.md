@@ -1,10 +1,7 @@
 # Notes
 
 ## Open questions about the spec
-- **What of a later load, when one in doubt goes off beneath it?** Say a 3 kW oven is on through a
-  silence, a 2 kW heater joins it, and the oven goes off. That fall makes no run, so the heater is
-  taken to have gone off with it: it leaves `NOW` and gets no run. This keeps the runs just what
-  they'd be with no load in doubt. The alternative is to put the heater in doubt too.
+None.
 
 ## Rules that must always hold
 1. A day's appliances, background and unexplained remainder add up exactly to its measured total,
@@ -14,9 +11,13 @@
 3. Each step belongs to at most one run.
 4. A step that fits two appliances equally well is left unassigned, and a saved run never changes.
 5. An appliance is never blamed for more than its runs could have used.
-6. A reading or a name that the server has confirmed survives a crash.
-7. Only our monitor adds readings, only our readers see them, and only we name the groups.
+6. A reading, a name or a tariff that the server has confirmed survives a crash.
+7. Only our monitor adds readings, only our readers see them or the tariffs, and only we name the
+   groups and set the tariffs.
 8. A load in doubt never becomes a run, and never costs another load its run.
+9. A bill's costs add up exactly to its total. None is negative, or a hundredth or more from its
+   exact cost, however many days it covers.
+10. A bill never disagrees with its days about a joule, and every joule is charged once at most.
 
 ## Other rules that a user would notice
 - A run gets its energy only once it has ended. Until then that energy is unexplained or background,
@@ -26,7 +27,9 @@
 - Switch-ons that fit a fall equally well make no run, even if they're of one appliance.
 - A load, in doubt or not, leaves `NOW` and makes no run:
   - when the monitor is silent for over 1,800 seconds;
-  - when the house's level shows that it has gone off with something else;
+  - when the house's level shows that it has gone off with something else. If that fall ends a load
+    in doubt, a waiting one is put in doubt instead, unless the level rules it out even with that
+    load gone;
   - when it has faded out, so that a steady level leaves under half of it above the house's lowest
     of the day or two before it;
   - after seven days;
@@ -46,4 +49,9 @@
 - A datagram's readings may be in any order. If one of them is bad, none is added.
 - The house is taken not to export power, so a negative reading is refused.
 - After a reading that's up to five minutes ahead, the true ones of those minutes are ignored as late.
-- Nothing is ever removed, and single readings aren't kept, only each minute's energy and the runs.
+- No energy or run is ever removed. Single readings aren't kept, only each minute's energy and the runs.
+- A bill is worked out when it's asked for, so it changes with a later name, run or past tariff.
+- A bill's days may be in the future, and pay their standing charge like any other.
+- Watt-hours are rounded along a running total: the appliances in the order of their first runs, then
+  the background and the unexplained rest. So one day's bill has just the watt-hours of its `DAY`.
+- A price may have leading zeros. A malformed `TARIFF` is `ERR syntax` whoever sends it.
