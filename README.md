@@ -89,7 +89,9 @@ The errors are `ERR syntax`, `ERR missing` (no such group), `ERR denied` (not th
   others are in doubt. A silence of up to 30 minutes leaves every load in doubt, and a longer one
   ends them all.
 - A load in doubt stays in `NOW`, with a limit of six hours, but makes no run. It leaves at a fall
-  that fits it and no waiting switch-on. Of several that fit equally well, the newest leaves.
+  that fits it and no waiting switch-on. Of several that fit equally well, the newest leaves. Any
+  waiting loads that this fall gives up are put in doubt, unless the level rules them out even with
+  that load gone.
 - A minute is quiet if any of it was measured and no run touches it, assigned or not. On a day with
   at least 60 of them, the background is the power that 95% of them reach. It's taken out of every
   measured minute first, as far as that minute's energy goes, and the runs share the rest.

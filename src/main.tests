@@ -521,6 +521,29 @@ test "after a silence, a fall ends the load that it fits and makes no run" {
   })
 }
 
+fn send_oven_and_heater() {
+  send_minutes(0, [(10, 100), (10, 3100)])
+  send_minutes(25, [(5, 3100), (10, 5100)])
+}
+
+test "a heater stays in sight when an oven in doubt goes off beneath it, and makes no run" {
+  with_server(() => {
+    send_oven_and_heater()
+    send_minutes(40, [(420, 2100)])
+    expect ask("NOW")[1..] == ["overdue 2026-01-01T00:30:00+00:00 25740s 2000W limit 21600s ?"]
+    send_minutes(460, [(3, 100)])
+    expect ask("NOW")[1..] == [] and ask("RUNS 2026-01-01") == []
+  })
+}
+
+test "a heater that goes off along with an oven in doubt is gone" {
+  with_server(() => {
+    send_oven_and_heater()
+    send_minutes(40, [(10, 100)])
+    expect ask("NOW")[1..] == []
+  })
+}
+
 // Sends a reading every ten seconds from the start of 2026-01-01. It's 100 W for `before` minutes,
 // then a hob pulses for three hours between two steady minutes, and it's 100 W for `after` minutes.
 fn send_hob(before: Int, after: Int) {

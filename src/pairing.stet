@@ -105,6 +105,11 @@ spec fn is_kept(on: SwitchOn, doubts: [SwitchOn]) -> Bool {
   includes(doubts, on) or doubts.size == 64
 }
 
+// Whether this fall fits a load in doubt, and none that waits.
+spec fn Pairing.ends_a_doubt(self, step: Step) -> Bool {
+  (any on in @in_doubt { could_end(step, on) }) and every on in @waiting { not could_end(step, on) }
+}
+
 // Whether this run could be made of one load's switch-on and switch-off.
 pub spec fn Run.is_plausible(self) -> Bool {
   @end - @start <= 7 * 86_400 and (@rise - @fall).abs() <= max(15, @fall / 4)
@@ -147,7 +152,8 @@ pub fn Pairing.add(edit self, step: Step) -> Run? {
     if fits_best(step, on, old @waiting) { @is_spent(on.at) }
   }
 
-  // Just those but the newest are put in doubt, and each stays if the level has room for it.
+  // Those but the newest are put in doubt, and each stays if the level has room for it. No other is
+  // put in doubt, unless it's given up by a fall that ends a load in doubt.
   claim if (old self).is_valid() {
     every on in old @waiting {
       spec is_tied = fits_best(step, on, old @waiting)
@@ -156,12 +162,12 @@ pub fn Pairing.add(edit self, step: Step) -> Run? {
       if is_tied {
         is_kept(on, @in_doubt) or not has_room(step.after, on)
       } else {
-        not includes(@in_doubt, on)
+        not includes(@in_doubt, on) or ((old self).ends_a_doubt(step) and not @is_waiting(on.at))
       }
     }
   }
 
-  // So does a load that was in doubt, unless it's too old, or the fall fits it and none that waits.
+  // A load in doubt stays too, unless it's too old, or the fall fits it and none that waits.
   claim if (old self).is_valid() {
     every on in old @in_doubt {
       spec may_end = could_end(step, on)
@@ -224,14 +230,23 @@ pub fn Pairing.add(edit self, step: Step) -> Run? {
   // A load in doubt gets only a fall that no waiting switch-on fits. The newest fit has stopped.
   fits = if matches.is_empty() { best_matches(@in_doubt, step.watts()) } else { copy matches }
   stopped = fits.last_items(1)
-  doubted = @in_doubt + matches
+  waiting = left_on(@waiting, matches, fall: step.watts(), level: step.after)
+
+  // Those that wait are judged as if no load were in doubt. So when one in doubt ends, its fall can
+  // give up others that are really still on.
+  doubted = if matches.is_empty() and not stopped.is_empty() {
+    @in_doubt + @waiting.filter(on => waiting.all(each => each.at != on.at))
+  } else {
+    @in_doubt + matches
+  }
+
   prove if (old self).is_valid() {
     every on in matches {
       stopped.all(each => each.at != on.at) == any newer in matches { on.at < newer.at }
     }
   }
 
-  prove if (old self).is_valid() {
+  prove if (old self).is_valid() and not (old self).ends_a_doubt(step) {
     every on in old @waiting { doubted.any(each => each.at == on.at) == matches.has(on) }
   }
 
@@ -242,7 +257,7 @@ pub fn Pairing.add(edit self, step: Step) -> Run? {
   }
 
   @in_doubt = @left_in_doubt(doubted, stopped, fall: step.watts(), level: step.after)
-  prove if (old self).is_valid() {
+  prove if (old self).is_valid() and not (old self).ends_a_doubt(step) {
     every on in old @waiting {
       if includes(@in_doubt, on) {
         matches.has(on) and any newer in matches { on.at < newer.at }
@@ -251,7 +266,7 @@ pub fn Pairing.add(edit self, step: Step) -> Run? {
   }
 
   prove every on in matches { (old @waiting).has(on) }
-  @waiting = left_on(@waiting, matches, fall: step.watts(), level: step.after)
+  @waiting = waiting
   [on] = matches[..] else return none
   Run { start: on.at, end: step.at, rise: on.watts, fall: step.watts() }
 }

@@ -156,6 +156,38 @@ test "a load in doubt leaves when it goes off along with a larger one" {
   expect doubts_after([50, 550, 650], later: [650, 2650, 550]) == [(0, 500)]
 }
 
+test "a fall that ends a load in doubt puts in doubt all that it gives up, and no other" {
+  expect doubts_after([100, 3100], later: [3100, 5100, 5200, 2200]) == [(1, 2000), (2, 100)]
+  expect doubts_after([100, 3100], later: [3100, 10_100, 7100]) == []
+}
+
+test "it doesn't put in doubt a load that the level rules out even with the other gone" {
+  expect doubts_after([100, 3100], later: [3100, 3700, 400]) == [(1, 600)]
+  expect doubts_after([100, 3100], later: [3100, 3700, 399]) == []
+
+  // Here the lamp has gone off too, though a heater keeps the level well above the house's lowest.
+  expect doubts_after([100, 1100, 4100], later: [4100, 4200, 1100]) == [(0, 1000)]
+}
+
+test "a load that's given up is put in doubt even if it's older than the one that ended" {
+  // The lamp keeps waiting as the charger goes off, and is only given up as the freezer does.
+  expect doubts_after([100, 400], later: [400, 440, 540, 740, 440]) == [(2, 100), (3, 200)]
+  expect doubts_after([100, 400], later: [400, 440, 540, 740, 440, 340]) == [(1, 40), (3, 200)]
+}
+
+test "a load that's given up is put in doubt when a days-old one in doubt stops beneath it" {
+  var pairing = Pairing()
+  _ = pairing.add(Step { at: start, before: 100, after: 3100 })
+  pairing.note_silence(121)
+  for day in 1..=2 { pairing.note_level(start + day * 86_400, 3100) }
+  for i, (before, after) in steps_through([3100, 5100, 2100]) {
+    _ = pairing.add(Step { at: start + 2 * 86_400 + 60 * i, before, after })
+  }
+
+  pairing.note_level(start + 3 * 86_400, 2100)
+  expect pairing.waiting.is_empty() and pairing.in_doubt.map(on => on.watts) == [2000]
+}
+
 test "a load stays in doubt when a waiting one beneath it stops" {
   // The last fall fits nothing, and would rule out a load that still stood on 3,000 W.
   var pairing = Pairing()

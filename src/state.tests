@@ -184,20 +184,21 @@ test "whatever has faded out, the runs and the loads that are on are the true on
   expect run_minutes(state, 0, minute) == true_runs.sorted()
 }
 
-test "a fall that makes no run gives up a later load above it, whether or not it ends one in doubt" {
+test "a fall that makes no run leaves a later load in sight only if it ends one in doubt" {
   // An oven is on through a silence. A heater joins it, and the oven goes off first.
   silent_minutes = each(3, 31)
   var state = State()
   _ = state.add_readings(levels_from(0, [(3, 100), (3, 3100)]))
   _ = state.add_readings(levels_from(60 * (5 + silent_minutes), [(3, 3100), (3, 5100), (3, 2100)]))
-  expect state.running().is_empty()
+  expect state.running().map(load => load.on.watts) == if silent_minutes == 3 { [2000] } else { [] }
 }
 
 type SilentMinutes = Int where 3 <= it <= 31
 
 type Happening =
   | on(Appliance)
-  | off(Appliance)  // The house has several of each, and the one that went on last goes off.
+  // Of several alike, the newest that's not in doubt goes off, or else the newest.
+  | off(Appliance)
   | silence(SilentMinutes)
 
 data TrueLoad { since: Int, watts: Int, is_in_doubt: Bool = false }
@@ -215,17 +216,25 @@ test "through ties and silences, what's on stays in sight, and only what's sure 
         level += appliance.watts
       }
       :off(appliance) => {
-        at = loads.find_last_where(each => each.watts == appliance.watts) else continue
-
-        // Such a fall makes no run, so it can look as if the later load has gone off with it.
-        if loads[at].is_in_doubt and loads[at..].any(each => not each.is_in_doubt) { continue }
-
+        sure = loads.find_last_where(each => each.watts == appliance.watts and not each.is_in_doubt)
+        at = sure else loads.find_last_where(each => each.watts == appliance.watts) else continue
         stopped = loads.remove(at)
         level -= stopped.watts
         is_tie = loads.any(each => each.watts == stopped.watts and not each.is_in_doubt)
         if not stopped.is_in_doubt and not is_tie { true_runs.push((stopped.since, minute)) }
         for edit load in loads {
           if load.watts == stopped.watts { load.is_in_doubt = true }
+        }
+
+        // Whether such a fall gives up another load is the pairing's choice. It stays in sight.
+        if stopped.is_in_doubt {
+          _ = state.add_readings(levels_from(60 * minute, [(3, level)]))
+          minute += 3
+          for edit load in loads {
+            if state.pairing.waiting.all(on => on.at != midnight + 60 * load.since) {
+              load.is_in_doubt = true
+            }
+          }
         }
       }
       :silence(minutes) => {
