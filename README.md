@@ -13,7 +13,7 @@ and groups similar pairs. The family names the groups, and readers ask for repor
 - `--monitor` is where readings arrive. For a real monitor, give an address on the home network.
 - `--zone` decides when a day begins, as in `Europe/London`. It's this machine's zone by default.
 - `--data` is the folder for the saved data, `data` by default. A year takes about 10 MB.
-- `TOKENS` lists the readers, as in `family:…,lodger:…`. Only `family` may name groups.
+- `TOKENS` lists the readers, as in `family:…,lodger:…`. Only `family` may name groups or set tariffs.
 
 Give the monitor and each reader a different token, with no spaces. The server starts with a token
 that has a space in it, but never accepts it. Tokens aren't encrypted on their way, so keep both
@@ -65,13 +65,24 @@ A request is one line, and the first is `AUTH TOKEN`. A reply is `OK N` and then
 | `GROUPS` | `group 1 2000W runs 12 usually 180s kettle`, for each group |
 | `NOW` | `reading TIME 2120W live`, or `stale` after two minutes. Then `running START 60s 2000W limit 480s kettle` for each load that's on, with `overdue` in place of `running` if it has been on unusually long |
 | `NAME 1 kettle`, `UNNAME 1` | None. Groups with the same name are one appliance, on past days too |
+| `TARIFF DATE STANDING TIME PRICE [TIME PRICE]...`, `UNTARIFF DATE` | None. See [Tariffs and bills](#tariffs-and-bills) |
+| `TARIFFS` | `tariff 2026-01-01 0.50000 00:30 0.07500 04:30 0.30000`, for each tariff, earliest first |
 
 A group with no name is shown as `#1`, and an unassigned run or a load in doubt as `?`. Joules are
 exact, and each line's watt-hours are rounded up or down so that they add up too.
 
-The errors are `ERR syntax`, `ERR missing` (no such group), `ERR denied` (not the family) and
-`ERR down` (the name may not have been saved). The connection is closed after `ERR auth`, `ERR busy`,
-`ERR unknown`, `ERR long` (over 512 bytes) or five idle minutes.
+The errors are `ERR syntax`, `ERR missing` (no such group or tariff), `ERR denied` (not the family)
+and `ERR down` (the change may not have been saved). The connection is closed after `ERR auth`,
+`ERR busy`, `ERR unknown`, `ERR long` (over 512 bytes) or five idle minutes.
+
+## Tariffs and bills
+`TARIFF 2026-01-01 0.5 00:30 0.075 04:30 0.30` sets a standing charge of 0.5 a day, and a price for a
+kWh of 0.075 from 00:30 and 0.30 from 04:30. It holds from that local day, even a past one, until the
+next tariff's, and replaces any of the same date.
+
+- A charge or a price is under 1000, and is digits, perhaps with a point and one to five more. Prices
+  can't be negative, and can't vary by weekday or by the amount used.
+- There are 1 to 24 times, strictly rising, from `00:00` to `23:59`.
 
 ## How it estimates
 - A level is steady after three readings and five seconds that stay within 15 W plus half a percent.

@@ -35,8 +35,12 @@ claim before talk.handle_connection(_, tokens) {
 claim before state.State.add_readings inside intake.respond { is_monitor() }
 claim before Udp.reply inside intake.handle_datagram { is_monitor() }
 
-// Only the family names groups.
+// Only the family names groups and sets tariffs.
 claim before state.State.set_name inside talk.handle_connection {
+  auth_throttle.verify_token_text returned :valid("family")
+}
+
+claim before state.State.set_tariff inside talk.handle_connection {
   auth_throttle.verify_token_text returned :valid("family")
 }
 

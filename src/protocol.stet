@@ -2,25 +2,33 @@
 import time
 import unicode
 import ./groups { GroupId, Name }
+import ./tariffs { Rate, Rates, Tariff }
 
 // The client is sent "ERR" and the case's name.
 pub type Rejection =
   | unknown  // There's no such command.
   | syntax   // An argument is missing, left over or malformed.
   | denied   // Only the family may do that.
-  | missing  // There's no such group.
+  | missing  // There's no such group or tariff.
   | down     // The change couldn't be confirmed, and may or may not have been saved.
 
 // A date of none means today.
-pub type Request = day(time.Date?) | runs(time.Date?) | groups | now | set_name(GroupId, Name?)
+pub type Request =
+  | day(time.Date?)
+  | runs(time.Date?)
+  | groups
+  | now
+  | set_name(GroupId, Name?)
+  | tariffs
+  | set_tariff(time.Date, Tariff?)
 
 pub fn parse(line: [u8]) -> Request fails Rejection {
   text = line.utf8() else fail :unknown
   (command, rest) = text.trim().cut(' ')
   arguments = (rest else "").trim()
   match command {
-    "DAY" => :day(parse_date(arguments))
-    "RUNS" => :runs(parse_date(arguments))
+    "DAY" => :day(parse_optional_date(arguments))
+    "RUNS" => :runs(parse_optional_date(arguments))
     "GROUPS" => if arguments.is_empty() { :groups } else { fail :syntax }
     "NOW" => if arguments.is_empty() { :now } else { fail :syntax }
     "NAME" => {
@@ -28,14 +36,36 @@ pub fn parse(line: [u8]) -> Request fails Rejection {
       :set_name(parse_group(id), parse_name(name else ""))
     }
     "UNNAME" => :set_name(parse_group(arguments), none)
+    "TARIFFS" => if arguments.is_empty() { :tariffs } else { fail :syntax }
+    "TARIFF" => {
+      (date, terms) = arguments.cut(' ')
+      :set_tariff(parse_date(date), parse_tariff(terms else ""))
+    }
+    "UNTARIFF" => :set_tariff(parse_date(arguments), none)
     else => fail :unknown
   }
 }
 
-fn parse_date(text: Str) -> time.Date? fails Rejection {
-  if text.is_empty() { return none }
-  date = time.Date.parse(text) else fail :syntax
-  date
+fn parse_date(text: Str) -> time.Date fails Rejection { time.Date.parse(text) else fail :syntax }
+
+fn parse_optional_date(text: Str) -> time.Date? fails Rejection {
+  if text.is_empty() { none } else { parse_date(text) }
+}
+
+// Reads `STANDING TIME PRICE [TIME PRICE]...`.
+fn parse_tariff(text: Str) -> Tariff fails Rejection {
+  words = text.words().list()
+  standing = tariffs.parse_price(words.first() else fail :syntax) else fail :syntax
+  var rates = List<Rate>()
+  for pair in words[1..].chunks(2) {
+    [from, price] = pair else fail :syntax
+    rates.push(Rate {
+      from: tariffs.parse_time(from) else fail :syntax,
+      price: tariffs.parse_price(price) else fail :syntax,
+    })
+  }
+
+  Tariff { standing, rates: Rates.of(rates) else fail :syntax }
 }
 
 // A group is written as 3, or as #3 as it is in reports.

@@ -108,6 +108,10 @@ pub fn group_list(state: State) -> List<Text> {
   })
 }
 
+pub fn tariff_list(state: State) -> List<Text> {
+  state.all_tariffs().map(((date, tariff)) => "tariff {date} {tariff.terms()}")
+}
+
 // Loads are timed up to the latest reading, since nothing is known after it.
 pub fn now(state: State, clock: Moment, home: Zone) -> List<Text> {
   latest = state.latest else return []

@@ -1,12 +1,14 @@
 // The saved data, and the one path by which a reading changes it.
 part state_spec
 
+import time
 import server/saved_state
 import server/store
 import ./groups { Group, GroupId, Name }
 import ./meter { Minute, Reading }
 import ./pairing { Pairing, Run, SwitchOn }
 import ./steps { Detector }
+import ./tariffs { Tariff }
 
 data Hour { minutes: [Minute; 60] = [Minute {}; 60] }
 
@@ -24,6 +26,7 @@ pub type State {
   hours: store.Table<Int, Hour> = store.Table(),     // by the hour's number since 1970
   runs: store.Table<Int, SavedRun> = store.Table(),  // by the time that they ended
   groups: store.Table<GroupId, Group> = store.Table(),
+  tariffs: store.Table<time.Date, Tariff> = store.Table(),  // by their first days
 }
 
 pub State is store.Tables
@@ -245,6 +248,31 @@ pub fn State.set_name(edit self, id: GroupId, name: Name?) -> Bool {
 
   @groups.update(id, group => { group.name = name })
 }
+
+// Sets the tariff that begins on this date, or removes it. Returns false if there's none to remove.
+pub fn State.set_tariff(edit self, date: time.Date, tariff: Tariff?) -> Bool {
+  // It changes that date's tariff, and nothing else.
+  claim result == (tariff is not none or (old @tariffs).row(date) is not none)
+  claim @tariffs.row(date) == tariff
+  claim every other: time.Date {
+    other == date or @tariffs.row(other) == (old @tariffs).row(other)
+  }
+
+  claim identical(self, State { ..old self, tariffs: @tariffs })
+  claim if (old self).is_valid() { @is_valid() }
+
+  if tariff is some(given) {
+    @tariffs.put(date, given)
+    return true
+  }
+
+  exists = @tariffs.has(date)
+  @tariffs.remove(date)
+  exists
+}
+
+// Returns each tariff with its first day, earliest first.
+pub fn State.all_tariffs(self) -> List<(time.Date, Tariff)> { @tariffs.all().to_list() }
 
 pub fn State.all_groups(self) -> List<Group> {
   claim result == listed(@groups)

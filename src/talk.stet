@@ -11,6 +11,7 @@ import ./groups { GroupId, Name }
 import ./protocol { Rejection, Request }
 import ./reports
 import ./state { database }
+import ./tariffs { Tariff }
 
 const max_line_size = 512
 
@@ -66,9 +67,13 @@ fn sign_in(edit connection: listener.Connection, tokens: config.Tokens) -> Text?
 
 // Returns the lines of the reply. `reader` is the name that goes with the client's token.
 fn respond(request: Request, reader: Str, home: Zone) -> List<Text> fails Rejection {
-  claim if reader != "family" { save_name never called }
+  claim if reader != "family" { save_name never called and save_tariff never called }
   claim if reader == "family" and request is :set_name(id, name) {
     save_name(id, name) called and (fails or save_name returned _)
+  }
+
+  claim if reader == "family" and request is :set_tariff(date, tariff) {
+    save_tariff(date, tariff) called and (fails or save_tariff returned _)
   }
 
   match request {
@@ -79,6 +84,12 @@ fn respond(request: Request, reader: Str, home: Zone) -> List<Text> fails Reject
     :set_name(id, name) => {
       if reader != "family" { fail :denied }
       save_name(id, name)
+      []
+    }
+    :tariffs => reports.tariff_list(database.state())
+    :set_tariff(date, tariff) => {
+      if reader != "family" { fail :denied }
+      save_tariff(date, tariff)
       []
     }
   }
@@ -96,6 +107,23 @@ fn save_name(id: GroupId, name: Name?) fails Rejection {
   }
 
   if not exists { fail :missing }
+}
+
+fn save_tariff(date: time.Date, tariff: Tariff?) fails Rejection {
+  // A tariff, or its removal, is confirmed only once it's saved.
+  claim if succeeds {
+    saved_state.Database.change returned _ and state.State.set_tariff(_, date, tariff) returned true
+  }
+
+  is_done = database.change(
+    rules.no_caller(),
+    (state, _) => state.set_tariff(date, tariff),
+  ) catch e {
+    Log.line("can't save a tariff: {e}")
+    fail :down
+  }
+
+  if not is_done { fail :missing }
 }
 
 fn today(home: Zone) -> time.Date { home.to_local(Clock.now()).date }

@@ -1,0 +1,20 @@
+test "a price is digits, perhaps with a point and one to five more, and is under 1000" {
+  expect parse_price("0") == Price(0) and parse_price("999.99999") == Price(999.99999)
+  expect parse_price("{"0".repeat(40)}7.50") == Price(7.5)
+  for bad in ["", ".", ".3", "1.", "-0", "+1", "1e2", "1.e1", "1,5", "1.2.3", "0.100000", "١"] {
+    expect parse_price(bad) is none
+  }
+
+  for large in ["1000", "1000.0", "9".repeat(40)] { expect parse_price(large) is none }
+}
+
+test "every price is read back as it's printed" (price: Price) {
+  expect parse_price("{price}") == price
+}
+
+test "a time is two digits each for the hour and the minute" {
+  expect parse_time("00:00") == 0 and parse_time("23:59") == 1439
+  for bad in ["", "24:00", "00:60", "7:00", "07:0", "+7:00", "07:-0", "07.00", "07:00:00", "é:é"] {
+    expect parse_time(bad) is none
+  }
+}
