@@ -8,6 +8,17 @@ const min_quiet_minutes = 60
 // A run has no appliance if it's unassigned.
 pub data LabeledRun { appliance: Text?, run: Run }
 
+// Energy that was taken from one of a day's minutes, which is known by its index.
+pub data Portion { minute: Size, joules: Int } where joules >= 0
+
+// Where each part's energy came from.
+pub data Division {
+  appliances: Map<Text, List<Portion>>,  // in the order of their first runs
+  background: List<Portion>,
+  background_watts: Int,
+  unexplained: List<Portion>,
+}
+
 // `watt_hours` is `joules` rounded up or down, whichever makes the day's amounts add up.
 pub data Amount { joules: Int, watt_hours: Int }
   where joules >= 0, joules / 3600 <= watt_hours <= joules.ceil_div(3600)
@@ -49,8 +60,15 @@ spec fn joules_up_to(watts: Int, minutes: [Minute]) -> Int {
 
 spec fn joules_in(minutes: [Minute]) -> Int { minutes.sum(minute => minute.joules) }
 
-// `minutes` is the day, which begins at `start`. Each part is taken out of the energy that was
-// measured in the same minute, so a wrong guess about a run can't use up the rest of the day.
+pub spec fn joules_from(portions: [Portion]) -> Int { portions.sum(portion => portion.joules) }
+
+pub fn total_of(portions: [Portion]) -> Int {
+  claim result == joules_from(portions)
+
+  portions.sum(portion => portion.joules)
+}
+
+// Adds up each part of a day's division.
 pub fn break_down(start: Int, minutes: [Minute], runs: [LabeledRun]) -> Breakdown {
   claim result.total.joules == minutes.sum(minute => minute.joules)
   claim result.total.watt_hours == result.total.joules / 3600
@@ -73,29 +91,48 @@ pub fn break_down(start: Int, minutes: [Minute], runs: [LabeledRun]) -> Breakdow
     result.background.joules == joules_up_to(result.background_watts, minutes)
   }
 
+  parts = divide(start, minutes, runs)
+  shares = shares_of(parts.appliances)
+  listed = shares.sum(share => share.amount.joules)
+  background = total_of(parts.background)
+  Breakdown {
+    total: amount_after(0, minutes.sum(minute => minute.joules)),
+    shares,
+    background: amount_after(listed, background),
+    background_watts: parts.background_watts,
+    unexplained: amount_after(listed + background, total_of(parts.unexplained)),
+  }
+}
+
+// `minutes` is the day, which begins at `start`. Each part is taken out of the energy that was
+// measured in the same minute, so a wrong guess about a run can't use up the rest of the day.
+pub fn divide(start: Int, minutes: [Minute], runs: [LabeledRun]) -> Division {
+  claim joules_in(minutes)
+    == result.appliances.values().sum(portions => joules_from(portions))
+      + joules_from(result.background)
+      + joules_from(result.unexplained)
+  claim every appliance, portions in result.appliances {
+    joules_from(portions) <= most_used_by(appliance, runs, start, start + 60 * minutes.size)
+  }
+
+  claim if quiet_count(start, minutes, runs) >= 60 {
+    joules_from(result.background) == joules_up_to(result.background_watts, minutes)
+  }
+
   quiet = quiet_minutes(start, minutes, runs)
   var left = copy minutes
-  (background_watts, background, used) = if quiet.size >= min_quiet_minutes {
+  (background_watts, background, appliances) = if quiet.size >= min_quiet_minutes {
     watts = constant_watts(quiet)
-    joules = take_background(edit left, watts)
-    (watts, joules, take_appliances(edit left, start, runs))
+    portions = take_background(edit left, watts)
+    (watts, portions, take_appliances(edit left, start, runs))
   } else {
     by_appliance = take_appliances(edit left, start, runs)
     watts = constant_watts(left)
     (watts, take_background(edit left, watts), by_appliance)
   }
 
-  unexplained = left.sum(minute => minute.joules)
-
-  shares = shares_of(used)
-  listed = shares.sum(share => share.amount.joules)
-  Breakdown {
-    total: amount_after(0, minutes.sum(minute => minute.joules)),
-    shares,
-    background: amount_after(listed, background),
-    background_watts,
-    unexplained: amount_after(listed + background, unexplained),
-  }
+  unexplained = List.filled_by(left.size, minute => Portion { minute, joules: left[minute].joules })
+  Division { appliances, background, background_watts, unexplained }
 }
 
 // Returns the minutes of which some was measured, and that no run touches.
@@ -117,49 +154,54 @@ fn quiet_minutes(start: Int, minutes: [Minute], runs: [LabeledRun]) -> List<Minu
   untouched.filter(minute => minute.seconds > 0)
 }
 
-// Returns each appliance's joules. Where a minute has too little for all its runs, the first is
+// Returns what each appliance took. Where a minute has too little for all its runs, the first is
 // served first.
-fn take_appliances(edit left: List<Minute>, start: Int, runs: [LabeledRun]) -> Map<Text, Int> {
+fn take_appliances(
+  edit left: List<Minute>,
+  start: Int,
+  runs: [LabeledRun],
+) -> Map<Text, List<Portion>> {
   claim left.size == old left.size
-    and joules_in(left) + result.values().sum() == joules_in(old left)
-  claim every appliance, joules in result {
-    0 <= joules <= most_used_by(appliance, runs, start, start + 60 * left.size)
+    and joules_in(left) + result.values().sum(portions => joules_from(portions))
+      == joules_in(old left)
+  claim every appliance, portions in result {
+    joules_from(portions) <= most_used_by(appliance, runs, start, start + 60 * left.size)
   }
 
-  var used = Map<Text, Int>()
+  var used = Map<Text, List<Portion>>()
   for at, each in runs {
     invariant left.size == old left.size
-      and joules_in(left) + used.values().sum() == joules_in(old left)
+      and joules_in(left) + used.values().sum(portions => joules_from(portions))
+        == joules_in(old left)
     invariant every appliance: Text {
-      0
-        <= (used.get(appliance) else 0)
+      joules_from(used.get(appliance) else [])
         <= most_used_by(appliance, runs[..at], start, start + 60 * left.size)
     }
 
     appliance = each.appliance else continue
-    joules = take_run(edit left, start, each.run)
-    used[appliance] = (used.get(appliance) else 0) + joules
+    portions = take_run(edit left, start, each.run)
+    used.get_or_insert(appliance, []).append(portions)
   }
 
   used
 }
 
-fn take_run(edit left: List<Minute>, start: Int, run: Run) -> Int {
-  claim left.size == old left.size and joules_in(left) + result == joules_in(old left)
-  claim 0 <= result <= most_used(run, start, start + 60 * left.size)
+fn take_run(edit left: List<Minute>, start: Int, run: Run) -> List<Portion> {
+  claim left.size == old left.size and joules_in(left) + joules_from(result) == joules_in(old left)
+  claim joules_from(result) <= most_used(run, start, start + 60 * left.size)
 
-  var joules = 0, from = max(run.start, start)
+  var portions = List<Portion>(), from = max(run.start, start)
   end = min(run.end, start + 60 * left.size)
   while from < end {
-    invariant 0 <= joules <= run.watts() * (from - max(run.start, start))
+    invariant joules_from(portions) <= run.watts() * (from - max(run.start, start))
 
     index = (from - start) / 60
     until = min(start + 60 * (index + 1), end)
-    joules += take_up_to(edit left[index], run.watts() * (until - from))
+    portions.push(take_up_to(edit left, index, run.watts() * (until - from)))
     from = until
   }
 
-  joules
+  portions
 }
 
 // Returns the power that 95% of the measured minutes reach. The very lowest would be at the mercy
@@ -169,36 +211,41 @@ fn constant_watts(minutes: [Minute]) -> Int {
   if powers.is_empty() { 0 } else { powers[powers.size / 20] }
 }
 
-fn take_background(edit left: List<Minute>, watts: Int) -> Int {
-  claim left.size == old left.size and joules_in(left) + result == joules_in(old left)
-  claim result == joules_up_to(watts, old left)
+fn take_background(edit left: List<Minute>, watts: Int) -> List<Portion> {
+  claim left.size == old left.size and joules_in(left) + joules_from(result) == joules_in(old left)
+  claim joules_from(result) == joules_up_to(watts, old left)
 
-  var joules = 0
+  var portions = List<Portion>()
   for index in 0..left.size {
-    joules += take_up_to(edit left[index], watts * left[index].seconds)
+    wanted = watts * left[index].seconds
+    portions.push(take_up_to(edit left, index, wanted))
   }
 
-  joules
+  portions
 }
 
-fn take_up_to(edit minute: Minute, wanted: Int) -> Int {
+fn take_up_to(edit left: List<Minute>, minute: Size, wanted: Int) -> Portion {
   require wanted >= 0
 
-  taken = min(wanted, minute.joules)
-  minute.joules -= taken
-  taken
+  joules = min(wanted, left[minute].joules)
+  left[minute].joules -= joules
+  Portion { minute, joules }
 }
 
-fn shares_of(used: Map<Text, Int>) -> List<Share> {
-  claim result.sum(share => share.amount.joules) == used.values().sum()
-  claim result.sum(share => share.amount.watt_hours) == used.values().sum() / 3600
-  claim every share in result { used.get(share.appliance) == share.amount.joules }
+fn shares_of(used: Map<Text, List<Portion>>) -> List<Share> {
+  spec total = used.values().sum(portions => joules_from(portions))
+  claim result.sum(share => share.amount.joules) == total
+  claim result.sum(share => share.amount.watt_hours) == total / 3600
+  claim every share in result {
+    used.get(share.appliance) is some(portions) and joules_from(portions) == share.amount.joules
+  }
 
   var shares = List<Share>(), listed = 0
-  for appliance, joules in used {
+  for appliance, portions in used {
     invariant listed == shares.sum(share => share.amount.joules)
     invariant listed / 3600 == shares.sum(share => share.amount.watt_hours)
 
+    joules = total_of(portions)
     shares.push(Share { appliance, amount: amount_after(listed, joules) })
     listed += joules
   }

@@ -95,3 +95,32 @@ test "runs that really happened get exactly their energy" (
   expect Map.of_pairs(joules_of(day)) == expected
   expect day.background_watts == base and day.unexplained.joules == 0
 }
+
+test "each part's energy is known by the minute that it was taken from" {
+  runs = [ran("hob", 30, 150, 1000), ran("lamp", 60, 120, 40)]
+  day = divide(midnight, minutes_at([600, 900, 700] + List.filled(60, 100)), runs)
+  expect day.appliances.map(
+    (name, portions) => (name, portions.map(each => (each.minute, each.joules)))
+  ) == [("hob", [(0, 30_000), (1, 48_000), (2, 30_000)]), ("lamp", [(1, 0)])]
+  expect day.background == List.filled_by(63, minute => Portion { minute, joules: 6000 })
+  expect day.unexplained.filter(each => each.joules > 0) == [Portion { minute: 2, joules: 6000 }]
+}
+
+test "whatever ran, the parts take from each minute just the energy that it has" (
+  loads: [(Load?, Second, Length, u8)],
+  busy: [u8; 5],
+  has_quiet_hour: Bool,
+) {
+  quiet = List.filled(if has_quiet_hour { 70 } else { 0 }, 50)
+  var minutes = minutes_at(busy.map(watts => Int(watts)) + quiet)
+  runs = loads.map(((load, from, length, watts)) => {
+    ran(load.map(each => "{each.name}"), from, from + length, watts)
+  })
+
+  day = divide(midnight, minutes, runs)
+  for portion in day.appliances.values().join([]) + day.background + day.unexplained {
+    minutes[portion.minute].joules -= portion.joules
+  }
+
+  expect minutes.all(minute => minute.joules == 0)
+}
