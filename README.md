@@ -67,13 +67,15 @@ A request is one line, and the first is `AUTH TOKEN`. A reply is `OK N` and then
 | `NAME 1 kettle`, `UNNAME 1` | None. Groups with the same name are one appliance, on past days too |
 | `TARIFF DATE STANDING TIME PRICE [TIME PRICE]...`, `UNTARIFF DATE` | None. See [Tariffs and bills](#tariffs-and-bills) |
 | `TARIFFS` | `tariff 2026-01-01 0.50000 00:30 0.07500 04:30 0.30000`, for each tariff, earliest first |
+| `BILL FROM TO` | As below, for both dates and those between |
 
 A group with no name is shown as `#1`, and an unassigned run or a load in doubt as `?`. Joules are
 exact, and each line's watt-hours are rounded up or down so that they add up too.
 
-The errors are `ERR syntax`, `ERR missing` (no such group or tariff), `ERR denied` (not the family)
-and `ERR down` (the change may not have been saved). The connection is closed after `ERR auth`,
-`ERR busy`, `ERR unknown`, `ERR long` (over 512 bytes) or five idle minutes.
+The errors are `ERR syntax`, `ERR missing` (no such group or tariff), `ERR range` (a bill that ends
+before it begins, or has over 366 days), `ERR denied` (not the family) and `ERR down` (the change may
+not have been saved). The connection is closed after `ERR auth`, `ERR busy`, `ERR unknown`,
+`ERR long` (over 512 bytes) or five idle minutes.
 
 ## Tariffs and bills
 `TARIFF 2026-01-01 0.5 00:30 0.075 04:30 0.30` sets a standing charge of 0.5 a day, and a price for a
@@ -82,7 +84,30 @@ next tariff's, and replaces any of the same date.
 
 - A charge or a price is under 1000, and is digits, perhaps with a point and one to five more. Prices
   can't be negative, and can't vary by weekday or by the amount used.
-- There are 1 to 24 times, strictly rising, from `00:00` to `23:59`.
+- There are 1 to 24 times, strictly rising, from `00:00` to `23:59`. A minute has the price of the
+  last time at or before its own on the house's clock, also when the clocks change. Before the first
+  time, that tariff's last price holds.
+
+With that tariff, a car that charged at night and a heater that ran in the evening,
+`BILL 2026-01-01 2026-01-02` gives:
+
+    OK 7
+    bill 2026-01-01 2026-01-02 measured 172800s of 172800s priced 2 of 2 days
+    total 54600Wh 196560000J 11.19
+    appliance 21000Wh 75600000J 5.96 heater
+    appliance 28800Wh 103680000J 2.97 car
+    background 4800Wh 17280000J 1.26
+    unexplained 0Wh 0J 0.00
+    standing 1.00
+
+- Its joules and seconds are the sums of those days' `DAY`s. Each joule costs the price of the minute
+  that it was taken from, and a silence costs nothing.
+- A day that has a tariff is `priced`, and pays its standing charge, measured or not. A day before the
+  first tariff has its energy counted, and costs nothing.
+- The dearest appliance is first, by exact cost. Of equals, the one with more joules is first, and
+  then the one whose name's bytes come first.
+- The total is its exact cost to the nearest hundredth, a half going up. Each line below it is rounded
+  down, and the hundredths left over go to the lines that lost most, the earlier of equals first.
 
 ## How it estimates
 - A level is steady after three readings and five seconds that stay within 15 W plus half a percent.

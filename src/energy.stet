@@ -254,7 +254,7 @@ fn shares_of(used: Map<Text, List<Portion>>) -> List<Share> {
 }
 
 // Rounds the running total and not each amount, so that no watt-hour is lost between the lines.
-fn amount_after(listed: Int, joules: Int) -> Amount {
+pub fn amount_after(listed: Int, joules: Int) -> Amount {
   require listed >= 0, joules >= 0
 
   Amount { joules, watt_hours: (listed + joules) / 3600 - listed / 3600 }

@@ -4,10 +4,13 @@ import unicode
 import ./groups { GroupId, Name }
 import ./tariffs { Rate, Rates, Tariff }
 
+const max_bill_days = 366
+
 // The client is sent "ERR" and the case's name.
 pub type Rejection =
   | unknown  // There's no such command.
   | syntax   // An argument is missing, left over or malformed.
+  | range    // A bill's dates are out of order, or too far apart.
   | denied   // Only the family may do that.
   | missing  // There's no such group or tariff.
   | down     // The change couldn't be confirmed, and may or may not have been saved.
@@ -21,6 +24,7 @@ pub type Request =
   | set_name(GroupId, Name?)
   | tariffs
   | set_tariff(time.Date, Tariff?)
+  | bill(time.Date, time.Date)
 
 pub fn parse(line: [u8]) -> Request fails Rejection {
   text = line.utf8() else fail :unknown
@@ -42,6 +46,13 @@ pub fn parse(line: [u8]) -> Request fails Rejection {
       :set_tariff(parse_date(date), parse_tariff(terms else ""))
     }
     "UNTARIFF" => :set_tariff(parse_date(arguments), none)
+    "BILL" => {
+      [first, last] = arguments.words().list() else fail :syntax
+      from = parse_date(first)
+      to = parse_date(last)
+      if not (0 <= time.days_between(from, to) < max_bill_days) { fail :range }
+      :bill(from, to)
+    }
     else => fail :unknown
   }
 }

@@ -1,10 +1,13 @@
 // Writes the lines that readers are sent. Nothing here waits or changes the state.
 import time
 import zone { Zone }
+import ./bills { Bill, Item }
 import ./energy { Amount, LabeledRun }
 import ./groups { default_limit_seconds }
 import ./meter { UnixTime }
+import ./money
 import ./state { SavedRun, State }
+import ./tariffs { Price, Tariff }
 
 // This stands where an appliance would, for a step that isn't assigned to one.
 const unassigned = "?"
@@ -106,6 +109,54 @@ pub fn group_list(state: State) -> List<Text> {
   state.all_groups().map(group => {
     "group {group.id} {group.watts()}W runs {group.runs} usually {group.usual_seconds()}s {group.appliance()}"
   })
+}
+
+pub fn bill(state: State, from: time.Date, to: time.Date, home: Zone) -> List<Text> {
+  dates = from.through(to)
+  var sums = Bill {}, seconds = 0, measured = 0, priced = 0
+  for date in dates {
+    (start, end) = bounds_of(date, home)
+    minutes = state.minutes_between(start, end)
+    parts = energy.divide(start, minutes, labeled(state, state.runs_between(start, end)))
+    found = state.tariff_on(date)
+    tariff = found else tariffs.free
+    sums.add_day(parts, prices_of(tariff, start, minutes.size, home), tariff.standing)
+    seconds += end - start
+    measured += minutes.sum(minute => minute.seconds)
+    if found is not none { priced += 1 }
+  }
+
+  heading: List<Text> = [
+    "bill {from} {to} measured {measured}s of {seconds}s priced {priced} of {dates.size} days",
+  ]
+  heading + charge_lines(sums.items())
+}
+
+// Returns the price of each of `count` minutes from `start`, by the house's clock.
+fn prices_of(tariff: Tariff, start: Int, count: Size, home: Zone) -> List<Price> {
+  List.filled_by(count, minute => {
+    clock = home.to_local(Moment.from_seconds(start + 60 * minute)).time
+    tariff.price_at(60 * clock.hour + clock.minute)
+  })
+}
+
+// Returns the total's line, and then one for each item.
+fn charge_lines(items: [Item]) -> List<Text> {
+  costs = money.round_costs(items.map(item => item.cost))
+  total = energy.amount_after(0, items.sum(item => item.amount.joules))
+  var lines: List<Text> = ["total {in_units(total)} {money.text(costs.sum())}"]
+  for i, item in items { lines.push(item_line(item, costs[i])) }
+  lines
+}
+
+fn item_line(item: Item, hundredths: Int) -> Text {
+  cost = money.text(hundredths)
+  match item.part {
+    :appliance(name) => "appliance {in_units(item.amount)} {cost} {name}"
+    :background => "background {in_units(item.amount)} {cost}"
+    :unexplained => "unexplained {in_units(item.amount)} {cost}"
+    :standing => "standing {cost}"
+  }
 }
 
 pub fn tariff_list(state: State) -> List<Text> {

@@ -274,6 +274,11 @@ pub fn State.set_tariff(edit self, date: time.Date, tariff: Tariff?) -> Bool {
 // Returns each tariff with its first day, earliest first.
 pub fn State.all_tariffs(self) -> List<(time.Date, Tariff)> { @tariffs.all().to_list() }
 
+// Returns the tariff that holds on this date.
+pub fn State.tariff_on(self, date: time.Date) -> Tariff? {
+  @tariffs.all().through(date).reversed().limit(1).values().first()
+}
+
 pub fn State.all_groups(self) -> List<Group> {
   claim result == listed(@groups)
 

@@ -86,6 +86,7 @@ fn respond(request: Request, reader: Str, home: Zone) -> List<Text> fails Reject
       save_name(id, name)
       []
     }
+    :bill(from, to) => reports.bill(database.state(), from, to, home)
     :tariffs => reports.tariff_list(database.state())
     :set_tariff(date, tariff) => {
       if reader != "family" { fail :denied }

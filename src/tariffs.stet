@@ -15,6 +15,14 @@ pub type Rates = List<Rate>
 
 pub data Tariff { standing: Price, rates: Rates }
 
+// This stands in for the tariff of a day that has none.
+pub const free: Tariff = Tariff { standing: 0, rates: [Rate { from: 0, price: 0 }] }
+
+// Before the first rate's time, the last rate holds.
+pub fn Tariff.price_at(self, time: ClockTime) -> Price {
+  @rates[@rates.find_last_where(rate => rate.from <= time) else @rates.size - 1].price
+}
+
 // Reads digits, perhaps with a point and one to five more.
 pub fn parse_price(text: Str) -> Price? {
   (whole, fraction) = text.cut('.')

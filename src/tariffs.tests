@@ -18,3 +18,17 @@ test "a time is two digits each for the hour and the minute" {
     expect parse_time(bad) is none
   }
 }
+
+test "a minute has the price of the last time at or before it, or else the tariff's last price" {
+  tariff = Tariff {
+    standing: 0,
+    rates: [
+      Rate { from: 30, price: 1 },
+      Rate { from: 270, price: 2 },
+      Rate { from: 1439, price: 3 },
+    ],
+  }
+
+  (time, price) = each((0, 3), (29, 3), (30, 1), (269, 1), (270, 2), (1438, 2), (1439, 3))
+  expect tariff.price_at(time).units == 100_000 * price
+}
