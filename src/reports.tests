@@ -188,3 +188,123 @@ test "whatever is run and named, a tie is an appliance's just while all its grou
 }
 
 fn last_word(line: Str) -> Text { "{line.words().last() else ""}" }
+
+type Quarter = Int where 0 <= it < 96
+type Minutes = Int where 3 <= it <= 600
+type Hundreds = Int where 0 <= it <= 12
+type DayNumber = Int where -1 <= it <= 3
+
+data Spell { level: Hundreds, minutes: Minutes, is_silent: Bool }
+
+data Offer { first_day: DayNumber, standing: Price, prices: Map<Quarter, Price> }
+
+fn date_of(number: Int) -> time.Date { time.date(Moment.from_seconds(midnight + 86_400 * number)) }
+
+// Returns a house that has had a reading each minute, for up to about three days.
+fn house_with(spells: [Spell], names: [(SmallId, Load)]) -> State {
+  var state = State(), at = midnight + 17
+  for spell in spells {
+    if at > midnight + 3 * 86_400 { break }
+    if not spell.is_silent {
+      watts = 53 + 101 * spell.level
+      _ = state.add_readings(List.filled_by(spell.minutes, i => Reading { at: at + 60 * i, watts }))
+    }
+
+    at += 60 * spell.minutes
+  }
+
+  for (id, load) in names { _ = state.set_name(id, "{load.name}") }
+  state
+}
+
+// Returns which part a line of a day or a bill is about.
+fn part_on(line: Str) -> Text {
+  if line.starts_with("appliance") { last_word(line) } else { "{line.cut(' ').0}" }
+}
+
+test "a day's bill has just the amounts of its report" (spells: [Spell], names: [(SmallId, Load)]) {
+  state = house_with(spells, names)
+  billed = bill(state, date_of(0), date_of(0), Zone.new_utc())
+  amounts =
+    billed[1..billed.size - 1].map(line => (part_on(line), line.words().list()[1..3].join(" ")))
+  reported = day(state, date_of(0), Zone.new_utc())[1..]
+    .map(line => (part_on(line), line.words().list()[1..3].join(" ")))
+  expect amounts.sorted() == reported.sorted()
+}
+
+// Returns a kWh's price in its smallest units, by looking back from this minute of the clock.
+fn units_at(offer: Offer, clock_minute: Int) -> Int {
+  for back in 0..96 {
+    if offer.prices.get((clock_minute / 15 - back).floor_mod(96)) is some(price) {
+      return price.units
+    }
+  }
+
+  panic("an offer has a price")
+}
+
+test "a bill has its days' joules, and charges each at its minute's price" (
+  spells: [Spell],
+  names: [(SmallId, Load)],
+  offers: [Offer],
+) {
+  // The clocks are 90 minutes ahead of UTC, and then go back an hour during the second day.
+  change = midnight + 86_400 + 7200
+  home = Zone.from_changes(zone.Offset { seconds: 5400, name: "A" }, [
+    (Moment.from_seconds(change), zone.Offset { seconds: 1800, name: "B" }),
+  ])
+  var state = house_with(spells, names), by_day = Map<Int, Offer>()
+  for offer in offers.filter(each => 1 <= each.prices.size <= 24) {
+    rates = offer.prices.map((quarter, price) => tariffs.Rate { from: 15 * quarter, price })
+    tariff = Tariff { standing: offer.standing, rates: rates.sorted_by(rate => rate.from) }
+    expect state.set_tariff(date_of(offer.first_day), tariff)
+    by_day[offer.first_day] = offer
+  }
+
+  // Exact costs are in joules times a price's smallest units.
+  var joules = Map<Text, Int>(), costs = Map<Text, i128>(), total: i128 = 0
+  for number in 0..3 {
+    for line in day(state, date_of(number), home)[1..] {
+      joules.get_or_insert(part_on(line), 0) += joules_on(line)
+    }
+
+    offer = by_day[by_day.keys().filter(first => first <= number).max() else continue]
+    (start, end) = bounds_of(date_of(number), home)
+    minutes = state.minutes_between(start, end)
+    units = List.filled_by(minutes.size, i => {
+      at = start + 60 * i
+      units_at(offer, (at + if at < change { 5400 } else { 1800 }) % 86_400 / 60)
+    })
+
+    parts = energy.divide(start, minutes, labeled(state, state.runs_between(start, end)))
+    var by_part = copy parts.appliances
+    by_part["background"] = parts.background
+    by_part["unexplained"] = parts.unexplained
+    for part, portions in by_part {
+      costs.get_or_insert(part, 0) += portions.sum(each => each.joules * units[each.minute])
+    }
+
+    costs.get_or_insert("standing", 0) += 3_600_000 * offer.standing.units
+    total += 3_600_000 * offer.standing.units
+    for i, minute in minutes { total += minute.joules * units[i] }
+  }
+
+  lines = bill(state, date_of(0), date_of(2), home)[1..]
+  expect Map.of(lines[..lines.size - 1], line => (part_on(line), joules_on(line))) == joules
+  expect hundredths_on(lines[0]) == (total + 1_800_000_000) / 3_600_000_000
+  expect lines[1..].sum(line => hundredths_on(line)) == hundredths_on(lines[0])
+  for line in lines[1..] {
+    exact = costs.get(part_on(line)) else 0
+    expect (i128(hundredths_on(line)) * 3_600_000_000 - exact).abs() < 3_600_000_000
+  }
+
+  order = lines
+    .filter(line => line.starts_with("appliance"))
+    .map(line => (-(costs.get(part_on(line)) else 0), -joules_on(line), part_on(line)))
+  expect order.is_sorted()
+}
+
+fn hundredths_on(line: Str) -> Int {
+  line.words().first_where(word => word.has('.'))?.replace(".", "").to_int()
+    else panic("a bill's line has a cost")
+}
