@@ -74,7 +74,7 @@ exact, and each line's watt-hours are rounded up or down so that they add up too
 
 The errors are `ERR syntax`, `ERR missing` (no such group or tariff), `ERR range` (a bill that ends
 before it begins, or has over 366 days), `ERR denied` (not the family) and `ERR down` (the change may
-not have been saved). The connection is closed after `ERR auth`, `ERR busy`, `ERR unknown`,
+not have been saved, or a shutdown cut the bill short). The connection is closed after `ERR auth`, `ERR busy`, `ERR unknown`,
 `ERR long` (over 512 bytes) or five idle minutes.
 
 ## Tariffs and bills

@@ -882,3 +882,18 @@ test "a bill may be for the calendar's first or last days, or for one that the c
     expect ask("BILL {from} {to}")[1] == "total 0Wh 0J 3.00"
   })
 }
+
+test "a bill that's asked for as the tariff changes has the old one or the new one throughout" {
+  with_server(() => {
+    sign_in("guest")
+    expect ask("TARIFF 2026-01-01 1 00:00 1") == []
+    (bill, _) = simulate(
+      only: [],
+      () => tasks.all(
+        () => send("guest", "BILL 2026-01-01 2026-01-10"),
+        () => ask("TARIFF 2026-01-01 2 00:00 1"),
+      ),
+    )
+    expect bill.ends_with("standing 10.00") or bill.ends_with("standing 20.00")
+  })
+}

@@ -13,7 +13,7 @@ pub type Rejection =
   | range    // A bill's dates are out of order, or too far apart.
   | denied   // Only the family may do that.
   | missing  // There's no such group or tariff.
-  | down     // The change couldn't be confirmed, and may or may not have been saved.
+  | down     // The work was cut short. A change may or may not have been saved.
 
 // A date of none means today.
 pub type Request =

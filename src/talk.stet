@@ -1,4 +1,5 @@
 // Handles one reader's connection: it signs the reader in, and then answers each line.
+import cores
 import net
 import time
 import zone { Zone }
@@ -86,7 +87,11 @@ fn respond(request: Request, reader: Str, home: Zone) -> List<Text> fails Reject
       save_name(id, name)
       []
     }
-    :bill(from, to) => reports.bill(database.state(), from, to, home)
+    :bill(from, to) => {
+      // A busy year takes over a second, which mustn't hold up the monitor or other readers.
+      saved = database.state()
+      cores.compute(() => reports.bill(saved, from, to, home)) else fail :down
+    }
     :tariffs => reports.tariff_list(database.state())
     :set_tariff(date, tariff) => {
       if reader != "family" { fail :denied }

@@ -1,5 +1,5 @@
 #!/usr/bin/env python3
-"""Runs the built server on real sockets, with the busiest days that it can be sent.
+"""Runs the built server on real sockets, with the busiest days and the dearest year.
 
 The test runner starts this in an empty folder, with the program in PROGRAM and a free port in PORT.
 """
@@ -8,6 +8,7 @@ import os
 import random
 import socket
 import subprocess
+import time
 from concurrent.futures import ThreadPoolExecutor
 from pathlib import Path
 
@@ -49,19 +50,19 @@ def busiest_powers():
     return powers
 
 
-def send_readings(powers):
+def send_readings(powers, start=MIDNIGHT, interval=1):
     """Sends full datagrams, and one in ten of them twice."""
     with socket.socket(type=socket.SOCK_DGRAM) as monitor:
         monitor.settimeout(60)
         monitor.connect(("127.0.0.1", PORT))
         for number, first in enumerate(range(0, len(powers), 450)):
             batch = powers[first : first + 450]
-            pairs = " ".join(f"{MIDNIGHT + first + i} {watts}" for i, watts in enumerate(batch))
+            times = [start + interval * (first + i) for i in range(len(batch))]
+            pairs = " ".join(f"{at} {watts}" for at, watts in zip(times, batch))
             datagram = f"{MONITOR_TOKEN} {pairs}".ljust(MAX_DATAGRAM_SIZE).encode()
             for added in [len(batch), 0] if number % 10 == 0 else [len(batch)]:
                 monitor.send(datagram)
-                latest = MIDNIGHT + first + len(batch) - 1
-                assert monitor.recv(100).decode() == f"OK {added} {latest}\n"
+                assert monitor.recv(100).decode() == f"OK {added} {times[-1]}\n"
 
 
 def check_day(number, powers):
@@ -73,6 +74,32 @@ def check_day(number, powers):
         assert min(amounts) >= 0 and f"{sum(amounts)}{unit}" == total[column]
     assert parts[-2][3] == "100W"
     assert len(ask(f"RUNS {date}")) == 7200
+
+
+def hundredths(line):
+    return int(line[-1 if line[0] == "standing" else 3].replace(".", ""))
+
+
+def check_busiest_bill(powers):
+    """The tariff's price for a kWh is the number of the hour."""
+    _, total, *parts = ask(f"BILL {FIRST_DAY} {FIRST_DAY + datetime.timedelta(days=DAYS - 1)}")
+    exact = sum(watts * (at // 3600 % 24) for at, watts in enumerate(powers[: DAYS * 86_400]))
+    assert hundredths(total) == (exact + 18_000) // 36_000 == sum(map(hundredths, parts))
+
+
+def check_dearest_year():
+    """The highest power and price for 366 days, whose exact cost doesn't fit in 64 bits."""
+    send_readings([100_000] * (366 * 720 + 1), start=1_735_689_600, interval=120)
+    ask("TARIFF 2025-01-01 999.99999 00:00 999.99999")
+    began = time.monotonic()
+    assert [" ".join(line) for line in ask("BILL 2025-01-01 2026-01-01")] == [
+        "bill 2025-01-01 2026-01-01 measured 31622400s of 31622400s priced 366 of 366 days",
+        "total 878400000Wh 3162240000000J 878765991.21",
+        "background 878400000Wh 3162240000000J 878399991.21",
+        "unexplained 0Wh 0J 0.00",
+        "standing 366000.00",
+    ]
+    assert time.monotonic() - began < 10
 
 
 def main():
@@ -88,6 +115,7 @@ def main():
         assert server.stdout.readline().startswith(b"listening")
         send_readings(powers)
         ask("NAME 1 kettle")
+        ask(f"TARIFF {FIRST_DAY} 0 " + " ".join(f"{hour:02}:00 {hour}" for hour in range(24)))
         server.kill()
         server.wait()
 
@@ -97,6 +125,8 @@ def main():
         with ThreadPoolExecutor(20) as readers:
             list(readers.map(lambda i: check_day(i % DAYS, powers), range(20)))
 
+        check_busiest_bill(powers)
+        check_dearest_year()
         server.terminate()
         assert server.wait(60) == 0
 
