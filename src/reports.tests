@@ -190,11 +190,12 @@ test "whatever is run and named, a tie is an appliance's just while all its grou
 fn last_word(line: Str) -> Text { "{line.words().last() else ""}" }
 
 type Quarter = Int where 0 <= it < 96
-type Minutes = Int where 3 <= it <= 600
+type Minutes = Int where 3 <= it <= 200
 type Hundreds = Int where 0 <= it <= 12
 type DayNumber = Int where -1 <= it <= 3
 
-data Spell { level: Hundreds, minutes: Minutes, is_silent: Bool }
+// One load runs, with another inside it. Then the house is quiet, or the monitor is silent.
+data Spell { outer: Hundreds, inner: Hundreds, minutes: Minutes, ends_in_silence: Bool }
 
 data Offer { first_day: DayNumber, standing: Price, prices: Map<Quarter, Price> }
 
@@ -205,12 +206,13 @@ fn house_with(spells: [Spell], names: [(SmallId, Load)]) -> State {
   var state = State(), at = midnight + 17
   for spell in spells {
     if at > midnight + 3 * 86_400 { break }
-    if not spell.is_silent {
-      watts = 53 + 101 * spell.level
+    for level in [0, spell.outer, spell.outer + spell.inner, spell.outer, 0] {
+      watts = 53 + 101 * level
       _ = state.add_readings(List.filled_by(spell.minutes, i => Reading { at: at + 60 * i, watts }))
+      at += 60 * spell.minutes
     }
 
-    at += 60 * spell.minutes
+    if spell.ends_in_silence { at += 60 * spell.minutes }
   }
 
   for (id, load) in names { _ = state.set_name(id, "{load.name}") }
