@@ -177,12 +177,26 @@ proved of the saved data holds for a folder that began empty and that only this 
   reading is too low for it. It has no group if it's in doubt, or fits two appliances equally well.
 - A load in doubt never becomes a run. Each step makes the same run, and leaves the same switch-ons
   waiting, as if no load were in doubt.
-- A fall puts in doubt only switch-ons that it fits equally well, and never the newest of them. It
-  puts the rest in doubt, and a silence of up to 30 minutes puts every load in doubt. Each stays so
-  until a longer silence, unless a fall fits it and no waiting switch-on, it's over seven days old,
-  the level has no room for half of it, or 64 others are in doubt.
-- Only tested: timing the silence, that a load in doubt does leave and which one, overdue loads, and
-  printing `NOW`.
+- Of switch-ons that a fall fits equally well, it puts all but the newest in doubt. It puts no other
+  in doubt, unless it gives that one up, and fits a load in doubt and no waiting one. A silence of up
+  to 30 minutes puts every load in doubt. Each stays so until a longer silence, unless a fall fits it
+  and no waiting switch-on, it's over seven days old, the level has no room for half of it, or 64
+  others are in doubt.
+- Only tested: timing the silence, that a load in doubt does leave and which one, that the loads which
+  its fall gives up are put in doubt, overdue loads, and printing `NOW`.
+
+**Bills**
+- Each joule of a minute goes to just one of its day's parts. `DAY` and `BILL` both add up that one
+  division. In a bill, each part gains just its joules of each day, each charged once at the price
+  that's given for its minute.
+- A bill's parts add up to all the energy that's saved for its days, in joules and in watt-hours.
+- The total is the parts' exact cost to the nearest hundredth. The costs below it add up to just that,
+  and none is negative, or a hundredth or more from its exact cost. Those that are rounded up would
+  have lost most, or are the earlier of equals.
+- A tariff's price at a time is that of its last time at or before it, or else its last price.
+- Only tested: that `BILL` divides each day by the same runs as `DAY`, finding a day's tariff and a
+  minute's time on the clock, the order of the appliances, the first line, the wording of the lines
+  below the total and of costs, printing `TARIFFS`, and that no sum overflows.
 
 **Who may do what**
 - A datagram adds readings, or gets a reply, only if its first word is the monitor's token. The rest
@@ -190,7 +204,8 @@ proved of the saved data holds for a folder that began empty and that only this 
 - Nothing saved is read or changed for a connection until it has sent `AUTH` and a reader's token.
   Until then its handler sends only `ERR auth` or `ERR busy`.
 - Only `family` names groups. Its request is sent to the store, and changes only that group's name.
-- Readings and names are confirmed only after the store has said that they're saved.
+  The same goes for setting or removing a date's tariff.
+- Readings, names and tariffs are confirmed only after the store has said that they're saved.
 - Only tested: that a reader with a token gets in, parsing a request and choosing its report, the
   numbers after the monitor's `OK`, and the text sent as a connection is dropped. Nothing checks what
   the timing of replies gives away.

@@ -17,8 +17,49 @@ pub type Part = appliance(Text) | background | unexplained | standing
 // One of the lines below a bill's total.
 pub data Item { part: Part, amount: Amount, cost: Cost }
 
+pub spec fn Bill.joules(self) -> Int {
+  @appliances.values().sum(usage => usage.joules) + @background.joules + @unexplained.joules
+}
+
+spec fn Bill.cost(self) -> Int {
+  @appliances.values().sum(usage => usage.cost) + @background.cost + @unexplained.cost + @standing
+}
+
+spec fn Bill.is_shown_by(self, item: Item) -> Bool {
+  found: Usage? = match item.part {
+    :appliance(name) => @appliances.get(name)
+    :background => @background
+    :unexplained => @unexplained
+    :standing => Usage { cost: @standing }
+  }
+
+  found is some(usage) and item.amount.joules == usage.joules and item.cost == usage.cost
+}
+
+// Whether these portions were added, with each joule at the price of its own minute.
+spec fn has_gained(before: Usage, after: Usage, portions: [Portion], prices: [Price]) -> Bool {
+  after.joules == before.joules + energy.joules_from(portions)
+    and after.cost
+      == before.cost + portions.sum(each => each.joules * (prices.get(each.minute)?.units else 0))
+}
+
 // `prices` has the price of each of the day's minutes.
 pub fn Bill.add_day(edit self, day: Division, prices: [Price], standing: Price) {
+  // Each part gains its own energy and what that cost, and nothing else.
+  claim every name: Text {
+    if day.appliances.get(name) is some(portions) {
+      @appliances.get(name) is some(usage)
+        and has_gained((old @appliances).get(name) else Usage {}, usage, portions, prices)
+    } else {
+      @appliances.get(name) == (old @appliances).get(name)
+    }
+  }
+
+  claim has_gained(old @background, @background, day.background, prices)
+  claim has_gained(old @unexplained, @unexplained, day.unexplained, prices)
+  claim @standing == old @standing + 3_600_000 * standing.units
+  claim @joules() == (old self).joules() + day.joules()
+
   for appliance, portions in day.appliances {
     @appliances.get_or_insert(appliance, Usage {}).add(portions, prices)
   }
@@ -29,6 +70,8 @@ pub fn Bill.add_day(edit self, day: Division, prices: [Price], standing: Price) 
 }
 
 fn Usage.add(edit self, portions: [Portion], prices: [Price]) {
+  claim has_gained(old self, self, portions, prices)
+
   for portion in portions {
     @joules += portion.joules
     @cost += money.energy_cost(portion.joules, prices[portion.minute])
@@ -38,13 +81,30 @@ fn Usage.add(edit self, portions: [Portion], prices: [Price]) {
 // Returns the appliances, dearest first, and then the other parts. Watt-hours are rounded before
 // they're sorted, as a day's are.
 pub fn Bill.items(self) -> List<Item> {
+  // No joule, watt-hour or cost is lost or listed twice, and each item has its own part's.
+  claim result.sum(item => item.amount.joules) == @joules()
+  claim result.sum(item => item.amount.watt_hours) == @joules() / 3600
+  claim result.sum(item => item.cost) == @cost()
+  claim result.size == @appliances.size + 3 and every item in result { @is_shown_by(item) }
+
   var appliances = List<Item>(), listed = 0
   for appliance, usage in @appliances {
+    invariant listed == appliances.sum(item => item.amount.joules)
+    invariant listed / 3600 == appliances.sum(item => item.amount.watt_hours)
+    invariant every item in appliances { @is_shown_by(item) }
+    invariant listed + _rest.entry_list().sum(each => each.value.joules)
+      == @appliances.values().sum(each => each.joules)
+    invariant appliances.sum(item => item.cost) + _rest.entry_list().sum(each => each.value.cost)
+      == @appliances.values().sum(each => each.cost)
+
     appliances.push(item_after(listed, :appliance(appliance), usage))
     listed += usage.joules
   }
 
   appliances.sort_by(item => (-item.cost, -item.amount.joules, item.name()))
+  prove appliances.sum(item => item.amount.joules) == listed
+  prove appliances.sum(item => item.amount.watt_hours) == listed / 3600
+  prove listed == @appliances.values().sum(each => each.joules)
   appliances + [
     item_after(listed, :background, @background),
     item_after(listed + @background.joules, :unexplained, @unexplained),

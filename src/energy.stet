@@ -62,6 +62,17 @@ spec fn joules_in(minutes: [Minute]) -> Int { minutes.sum(minute => minute.joule
 
 pub spec fn joules_from(portions: [Portion]) -> Int { portions.sum(portion => portion.joules) }
 
+spec fn taken_from(minute: Int, portions: [Portion]) -> Int {
+  portions.sum(portion => if portion.minute == minute { portion.joules } else { 0 })
+}
+
+// All the energy that's been divided.
+pub spec fn Division.joules(self) -> Int {
+  @appliances.values().sum(portions => joules_from(portions))
+    + joules_from(@background)
+    + joules_from(@unexplained)
+}
+
 pub fn total_of(portions: [Portion]) -> Int {
   claim result == joules_from(portions)
 
@@ -86,6 +97,16 @@ pub fn break_down(start: Int, minutes: [Minute], runs: [LabeledRun]) -> Breakdow
     share.amount.joules <= most_used_by(share.appliance, runs, start, start + 60 * minutes.size)
   }
 
+  // Each part has the joules that the division gives it, as it does in a bill.
+  claim any divide returned parts {
+    result.background.joules == joules_from(parts.background)
+      and result.unexplained.joules == joules_from(parts.unexplained)
+      and every share in result.shares {
+        parts.appliances.get(share.appliance) is some(portions)
+          and share.amount.joules == joules_from(portions)
+      }
+  }
+
   // On a day with an hour of quiet, no run takes any of the background's energy.
   claim if quiet_count(start, minutes, runs) >= 60 {
     result.background.joules == joules_up_to(result.background_watts, minutes)
@@ -107,10 +128,16 @@ pub fn break_down(start: Int, minutes: [Minute], runs: [LabeledRun]) -> Breakdow
 // `minutes` is the day, which begins at `start`. Each part is taken out of the energy that was
 // measured in the same minute, so a wrong guess about a run can't use up the rest of the day.
 pub fn divide(start: Int, minutes: [Minute], runs: [LabeledRun]) -> Division {
-  claim joules_in(minutes)
-    == result.appliances.values().sum(portions => joules_from(portions))
-      + joules_from(result.background)
-      + joules_from(result.unexplained)
+  claim result.joules() == joules_in(minutes)
+
+  // Each joule of each minute goes to just one part.
+  claim every i, minute in minutes {
+    minute.joules
+      == result.appliances.values().sum(portions => taken_from(i, portions))
+        + taken_from(i, result.background)
+        + taken_from(i, result.unexplained)
+  }
+
   claim every appliance, portions in result.appliances {
     joules_from(portions) <= most_used_by(appliance, runs, start, start + 60 * minutes.size)
   }
@@ -131,8 +158,23 @@ pub fn divide(start: Int, minutes: [Minute], runs: [LabeledRun]) -> Division {
     (watts, take_background(edit left, watts), by_appliance)
   }
 
-  unexplained = List.filled_by(left.size, minute => Portion { minute, joules: left[minute].joules })
-  Division { appliances, background, background_watts, unexplained }
+  Division { appliances, background, background_watts, unexplained: portions_of(left) }
+}
+
+fn portions_of(minutes: [Minute]) -> List<Portion> {
+  claim joules_from(result) == joules_in(minutes)
+  claim every i, minute in minutes { taken_from(i, result) == minute.joules }
+
+  var portions = List<Portion>()
+  for index, minute in minutes {
+    invariant every i in 0..minutes.size {
+      taken_from(i, portions) == if i < index { minutes[i].joules } else { 0 }
+    }
+
+    portions.push(Portion { minute: index, joules: minute.joules })
+  }
+
+  portions
 }
 
 // Returns the minutes of which some was measured, and that no run touches.
@@ -168,6 +210,11 @@ fn take_appliances(
     joules_from(portions) <= most_used_by(appliance, runs, start, start + 60 * left.size)
   }
 
+  claim every i in 0..left.size {
+    left[i].joules + result.values().sum(portions => taken_from(i, portions))
+      == (old left)[i].joules
+  }
+
   var used = Map<Text, List<Portion>>()
   for at, each in runs {
     invariant left.size == old left.size
@@ -176,6 +223,11 @@ fn take_appliances(
     invariant every appliance: Text {
       joules_from(used.get(appliance) else [])
         <= most_used_by(appliance, runs[..at], start, start + 60 * left.size)
+    }
+
+    invariant every i in 0..left.size {
+      left[i].joules + used.values().sum(portions => taken_from(i, portions))
+        == (old left)[i].joules
     }
 
     appliance = each.appliance else continue
@@ -189,11 +241,17 @@ fn take_appliances(
 fn take_run(edit left: List<Minute>, start: Int, run: Run) -> List<Portion> {
   claim left.size == old left.size and joules_in(left) + joules_from(result) == joules_in(old left)
   claim joules_from(result) <= most_used(run, start, start + 60 * left.size)
+  claim every i in 0..left.size {
+    left[i].joules + taken_from(i, result) == (old left)[i].joules
+  }
 
   var portions = List<Portion>(), from = max(run.start, start)
   end = min(run.end, start + 60 * left.size)
   while from < end {
     invariant joules_from(portions) <= run.watts() * (from - max(run.start, start))
+    invariant left.size == old left.size and every i in 0..left.size {
+      left[i].joules + taken_from(i, portions) == (old left)[i].joules
+    }
 
     index = (from - start) / 60
     until = min(start + 60 * (index + 1), end)
@@ -214,9 +272,16 @@ fn constant_watts(minutes: [Minute]) -> Int {
 fn take_background(edit left: List<Minute>, watts: Int) -> List<Portion> {
   claim left.size == old left.size and joules_in(left) + joules_from(result) == joules_in(old left)
   claim joules_from(result) == joules_up_to(watts, old left)
+  claim every i in 0..left.size {
+    left[i].joules + taken_from(i, result) == (old left)[i].joules
+  }
 
   var portions = List<Portion>()
   for index in 0..left.size {
+    invariant left.size == old left.size and every i in 0..left.size {
+      left[i].joules + taken_from(i, portions) == (old left)[i].joules
+    }
+
     wanted = watts * left[index].seconds
     portions.push(take_up_to(edit left, index, wanted))
   }

@@ -111,10 +111,25 @@ pub fn group_list(state: State) -> List<Text> {
   })
 }
 
+spec fn joules_of_days(state: State, dates: [time.Date], home: Zone) -> Int {
+  dates.sum(date => {
+    start = start_of(date, home)
+    end = if date.plus_days(1) is some(next) { start_of(next, home) } else { start + 86_400 }
+    state.joules_between(start, end)
+  })
+}
+
 pub fn bill(state: State, from: time.Date, to: time.Date, home: Zone) -> List<Text> {
+  // Its parts have all the energy that's saved for its days, which is what their reports total.
+  claim before charge_lines(items) {
+    items.sum(item => item.amount.joules) == joules_of_days(state, from.through(to), home)
+  }
+
   dates = from.through(to)
   var sums = Bill {}, seconds = 0, measured = 0, priced = 0
-  for date in dates {
+  for done, date in dates {
+    invariant sums.joules() == joules_of_days(state, dates[..done], home)
+
     (start, end) = bounds_of(date, home)
     minutes = state.minutes_between(start, end)
     parts = energy.divide(start, minutes, labeled(state, state.runs_between(start, end)))
@@ -142,6 +157,21 @@ fn prices_of(tariff: Tariff, start: Int, count: Size, home: Zone) -> List<Price>
 
 // Returns the total's line, and then one for each item.
 fn charge_lines(items: [Item]) -> List<Text> {
+  // The total is the nearest hundredth to the exact one. The costs below it add up to just that,
+  // and each is under a hundredth from its exact cost.
+  spec joules = items.sum(item => item.amount.joules)
+  claim any money.round_costs returned costs {
+    costs.sum() == (items.sum(item => item.cost) + 1_800_000_000) / 3_600_000_000
+      and costs.size == items.size
+      and result.size == items.size + 1
+      and result[0] == "total {joules / 3600}Wh {joules}J {money.text(costs.sum())}"
+      and every i, item in items {
+        result[i + 1] == item_line(item, costs[i])
+          and costs[i] >= 0
+          and (costs[i] * 3_600_000_000 - item.cost).abs() < 3_600_000_000
+      }
+  }
+
   costs = money.round_costs(items.map(item => item.cost))
   total = energy.amount_after(0, items.sum(item => item.amount.joules))
   var lines: List<Text> = ["total {in_units(total)} {money.text(costs.sum())}"]

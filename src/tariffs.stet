@@ -20,6 +20,13 @@ pub const free: Tariff = Tariff { standing: 0, rates: [Rate { from: 0, price: 0 
 
 // Before the first rate's time, the last rate holds.
 pub fn Tariff.price_at(self, time: ClockTime) -> Price {
+  claim if time < @rates[0].from { result == @rates[@rates.size - 1].price }
+  claim every i, rate in @rates {
+    if rate.from <= time and every later in @rates[i + 1..] { time < later.from } {
+      result == rate.price
+    }
+  }
+
   @rates[@rates.find_last_where(rate => rate.from <= time) else @rates.size - 1].price
 }
 
