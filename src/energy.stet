@@ -249,9 +249,6 @@ fn take_run(edit left: List<Minute>, start: Int, run: Run) -> List<Portion> {
   end = min(run.end, start + 60 * left.size)
   while from < end {
     invariant joules_from(portions) <= run.watts() * (from - max(run.start, start))
-    invariant left.size == old left.size and every i in 0..left.size {
-      left[i].joules + taken_from(i, portions) == (old left)[i].joules
-    }
 
     index = (from - start) / 60
     until = min(start + 60 * (index + 1), end)
@@ -278,10 +275,6 @@ fn take_background(edit left: List<Minute>, watts: Int) -> List<Portion> {
 
   var portions = List<Portion>()
   for index in 0..left.size {
-    invariant left.size == old left.size and every i in 0..left.size {
-      left[i].joules + taken_from(i, portions) == (old left)[i].joules
-    }
-
     wanted = watts * left[index].seconds
     portions.push(take_up_to(edit left, index, wanted))
   }

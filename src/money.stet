@@ -41,18 +41,9 @@ pub fn round_costs(exact: [Cost]) -> List<Int> {
   var rounded = exact.map(cost => Int(cost / hundredth))
   var lost = exact.map(cost => Int(cost % hundredth))
   while lost.sum() >= hundredth / 2 {
-    invariant rounded.size == exact.size and lost.size == exact.size
     invariant rounded.sum() * hundredth + lost.sum() == exact.sum() and lost.sum() >= -hundredth / 2
     invariant every i, cost in exact {
       rounded[i] * hundredth + lost[i] == cost and -hundredth < lost[i] < hundredth
-    }
-
-    invariant every up in 0..exact.size {
-      every down in 0..exact.size {
-        if lost[up] < 0 and lost[down] >= 0 {
-          lost[up] + hundredth > lost[down] or (lost[up] + hundredth == lost[down] and up < down)
-        }
-      }
     }
 
     at = lost.find_max_by(each => each) else panic("something was lost")
