@@ -1,7 +1,12 @@
 # Notes
 
 ## Open questions about the spec
-None.
+- **May a short bill's `other` be a hundredth or more from its exact cost?** It's meant to cost the sum
+  of the rounded lines that it replaces, but that can break rule 9. Five appliances of 0.004 each read
+  0.01, 0.01, 0.00, 0.00 and 0.00, so the last three would make an `other` of 0.00 that really cost
+  0.012. Rule 9 is kept: just such a bill has its own lines rounded afresh, here to 0.01, 0.00 and an
+  `other` of 0.01. Its total is the same, but a line that's shown can be a hundredth from the full
+  bill's. The alternative is to exempt `other` from rule 9, so that the two bills always read alike.
 
 ## Rules that must always hold
 1. A day's appliances, background and unexplained remainder add up exactly to its measured total,
@@ -18,6 +23,8 @@ None.
 9. A bill's costs add up exactly to its total. None is negative, or a hundredth or more from its
    exact cost, however many days it covers.
 10. A bill never disagrees with its days about a joule, and every joule is charged once at most.
+11. A short bill has the same first line and the same total as the full one.
+12. A short bill never hides an appliance that's dearer, by exact cost, than one that it lists.
 
 ## Other rules that a user would notice
 - A run gets its energy only once it has ended. Until then that energy is unexplained or background,
@@ -54,4 +61,6 @@ None.
 - A bill's days may be in the future, and pay their standing charge like any other.
 - Watt-hours are rounded along a running total: the appliances in the order of their first runs, then
   the background and the unexplained rest. So one day's bill has just the watt-hours of its `DAY`.
+- A short bill's `other` adds up watt-hours that are already rounded, so they can be one or more from
+  what its joules come to.
 - A price may have leading zeros. A malformed `TARIFF` is `ERR syntax` whoever sends it.
