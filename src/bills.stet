@@ -17,6 +17,9 @@ pub type Part = appliance(Text) | background | unexplained | standing
 // One of the lines below a bill's total.
 pub data Item { part: Part, amount: Amount, cost: Cost }
 
+// What such a line says, once its exact `cost` has been rounded to `hundredths`.
+pub data Charge { part: Part, joules: Int, watt_hours: Int, cost: Cost, hundredths: Int }
+
 pub spec fn Bill.joules(self) -> Int {
   @appliances.values().sum(usage => usage.joules) + @background.joules + @unexplained.joules
 }
@@ -118,4 +121,26 @@ fn item_after(listed: Int, part: Part, usage: Usage) -> Item {
 
 fn Item.name(self) -> Str {
   if @part is :appliance(name) { name } else { "" }
+}
+
+pub spec fn Charge.is_for(self, item: Item, hundredths: Int) -> Bool {
+  @part == item.part
+    and @joules == item.amount.joules
+    and @watt_hours == item.amount.watt_hours
+    and @cost == item.cost
+    and @hundredths == hundredths
+}
+
+pub fn charges_for(items: [Item]) -> List<Charge> {
+  costs = money.round_costs(items.map(item => item.cost))
+  List.filled_by(items.size, i => {
+    Item { part, amount, cost } = items[i]
+    Charge {
+      part,
+      joules: amount.joules,
+      watt_hours: amount.watt_hours,
+      cost,
+      hundredths: costs[i],
+    }
+  })
 }

@@ -1,7 +1,7 @@
 // Writes the lines that readers are sent. Nothing here waits or changes the state.
 import time
 import zone { Zone }
-import ./bills { Bill, Item }
+import ./bills { Bill, Charge, Item }
 import ./energy { Amount, LabeledRun }
 import ./groups { default_limit_seconds }
 import ./meter { UnixTime }
@@ -165,26 +165,31 @@ fn charge_lines(items: [Item]) -> List<Text> {
       and costs.size == items.size
       and result.size == items.size + 1
       and result[0] == "total {joules / 3600}Wh {joules}J {money.text(costs.sum())}"
-      and every i, item in items {
-        result[i + 1] == item_line(item, costs[i])
-          and costs[i] >= 0
-          and (costs[i] * 3_600_000_000 - item.cost).abs() < 3_600_000_000
+      and any bills.charges_for returned charges {
+        charges.size == items.size and every i, item in items {
+          charges[i].is_for(item, costs[i])
+            and result[i + 1] == charge_line(charges[i])
+            and costs[i] >= 0
+            and (costs[i] * 3_600_000_000 - item.cost).abs() < 3_600_000_000
+        }
       }
   }
 
-  costs = money.round_costs(items.map(item => item.cost))
+  charges = bills.charges_for(items)
   total = energy.amount_after(0, items.sum(item => item.amount.joules))
-  var lines: List<Text> = ["total {in_units(total)} {money.text(costs.sum())}"]
-  for i, item in items { lines.push(item_line(item, costs[i])) }
+  cost = money.text(charges.sum(charge => charge.hundredths))
+  var lines: List<Text> = ["total {in_units(total)} {cost}"]
+  for charge in charges { lines.push(charge_line(charge)) }
   lines
 }
 
-fn item_line(item: Item, hundredths: Int) -> Text {
-  cost = money.text(hundredths)
-  match item.part {
-    :appliance(name) => "appliance {in_units(item.amount)} {cost} {name}"
-    :background => "background {in_units(item.amount)} {cost}"
-    :unexplained => "unexplained {in_units(item.amount)} {cost}"
+fn charge_line(charge: Charge) -> Text {
+  cost = money.text(charge.hundredths)
+  figures = "{charge.watt_hours}Wh {charge.joules}J {cost}"
+  match charge.part {
+    :appliance(name) => "appliance {figures} {name}"
+    :background => "background {figures}"
+    :unexplained => "unexplained {figures}"
     :standing => "standing {cost}"
   }
 }
