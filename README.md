@@ -67,7 +67,7 @@ A request is one line, and the first is `AUTH TOKEN`. A reply is `OK N` and then
 | `NAME 1 kettle`, `UNNAME 1` | None. Groups with the same name are one appliance, on past days too |
 | `TARIFF DATE STANDING TIME PRICE [TIME PRICE]...`, `UNTARIFF DATE` | None. See [Tariffs and bills](#tariffs-and-bills) |
 | `TARIFFS` | `tariff 2026-01-01 0.50000 00:30 0.07500 04:30 0.30000`, for each tariff, earliest first |
-| `BILL FROM TO` | As below, for both dates and those between |
+| `BILL FROM TO [COUNT]` | As below, for both dates and those between. With a count, it's a [short bill](#short-bills) |
 
 A group with no name is shown as `#1`, and an unassigned run or a load in doubt as `?`. Joules are
 exact, and each line's watt-hours are rounded up or down so that they add up too.
@@ -108,6 +108,24 @@ With that tariff, a car that charged at night and a heater that ran in the eveni
   then the one whose name's bytes come first.
 - The total is its exact cost to the nearest hundredth, a half going up. Each line below it is rounded
   down, and the hundredths left over go to the lines that lost most, the earlier of equals first.
+
+### Short bills
+`BILL FROM TO COUNT` lists only the first `COUNT` appliances, where `COUNT` is one to three digits and
+may be 0. Had that house also run two small appliances, `BILL 2026-01-01 2026-01-02 2` would give:
+
+    OK 8
+    bill 2026-01-01 2026-01-02 measured 172800s of 172800s priced 2 of 2 days
+    total 54900Wh 197640000J 11.28
+    appliance 21000Wh 75600000J 5.96 heater
+    appliance 28800Wh 103680000J 2.97 car
+    other 300Wh 1080000J 0.09 appliances 2
+    background 4800Wh 17280000J 1.26
+    unexplained 0Wh 0J 0.00
+    standing 1.00
+
+- `other` adds up the watt-hours, joules and costs of the lines that it replaces, and ends with how
+  many they were. The remaining lines read as they do in the full bill.
+- With `COUNT` appliances or fewer, the reply is the full bill.
 
 ## How it estimates
 - A level is steady after three readings and five seconds that stay within 15 W plus half a percent.

@@ -12,7 +12,8 @@ pub data Bill {
   standing: Cost = 0,
 }
 
-pub type Part = appliance(Text) | background | unexplained | standing
+// `other` stands for the appliances that a short bill doesn't list, and has their number.
+pub type Part = appliance(Text) | other(Size) | background | unexplained | standing
 
 // One of the lines below a bill's total.
 pub data Item { part: Part, amount: Amount, cost: Cost }
@@ -31,6 +32,7 @@ spec fn Bill.cost(self) -> Int {
 spec fn Bill.is_shown_by(self, item: Item) -> Bool {
   found: Usage? = match item.part {
     :appliance(name) => @appliances.get(name)
+    :other(_) => none
     :background => @background
     :unexplained => @unexplained
     :standing => Usage { cost: @standing }
@@ -143,4 +145,21 @@ pub fn charges_for(items: [Item]) -> List<Charge> {
       hundredths: costs[i],
     }
   })
+}
+
+// Keeps the first `count` appliances of a full bill, and replaces the rest by one charge.
+pub fn shorten(full: [Charge], count: Size) -> List<Charge> {
+  end = full.size - 3  // The background, the unexplained rest and the standing charge come last.
+  if count >= end { return full }
+
+  hidden = full[count..end]
+  other = Charge {
+    part: :other(hidden.size),
+    joules: hidden.sum(charge => charge.joules),
+    watt_hours: hidden.sum(charge => charge.watt_hours),
+    cost: hidden.sum(charge => charge.cost),
+    hundredths: hidden.sum(charge => charge.hundredths),
+  }
+
+  full[..count] + [other] + full[end..]
 }

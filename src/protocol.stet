@@ -15,7 +15,7 @@ pub type Rejection =
   | missing  // There's no such group or tariff.
   | down     // The work was cut short. A change may or may not have been saved.
 
-// A date of none means today.
+// A date of none means today. A bill with no count lists every appliance.
 pub type Request =
   | day(time.Date?)
   | runs(time.Date?)
@@ -24,7 +24,7 @@ pub type Request =
   | set_name(GroupId, Name?)
   | tariffs
   | set_tariff(time.Date, Tariff?)
-  | bill(time.Date, time.Date)
+  | bill(time.Date, time.Date, Size?)
 
 pub fn parse(line: [u8]) -> Request fails Rejection {
   text = line.utf8() else fail :unknown
@@ -47,11 +47,13 @@ pub fn parse(line: [u8]) -> Request fails Rejection {
     }
     "UNTARIFF" => :set_tariff(parse_date(arguments), none)
     "BILL" => {
-      [first, last] = arguments.words().list() else fail :syntax
+      words = arguments.words().list()
+      [first, last, ..] = words else fail :syntax
       from = parse_date(first)
       to = parse_date(last)
+      count = parse_optional_count(words[2..])
       if not (0 <= time.days_between(from, to) < max_bill_days) { fail :range }
-      :bill(from, to)
+      :bill(from, to, count)
     }
     else => fail :unknown
   }
@@ -61,6 +63,15 @@ fn parse_date(text: Str) -> time.Date fails Rejection { time.Date.parse(text) el
 
 fn parse_optional_date(text: Str) -> time.Date? fails Rejection {
   if text.is_empty() { none } else { parse_date(text) }
+}
+
+// A count is one to three digits, and is a request's last word.
+fn parse_optional_count(words: [Str]) -> Size? fails Rejection {
+  match words {
+    [] => none
+    [digits] if digits.size <= 3 => Size(digits.parse_digits(10) else fail :syntax)
+    else => fail :syntax
+  }
 }
 
 // Reads `STANDING TIME PRICE [TIME PRICE]...`.

@@ -119,9 +119,16 @@ spec fn joules_of_days(state: State, dates: [time.Date], home: Zone) -> Int {
   })
 }
 
-pub fn bill(state: State, from: time.Date, to: time.Date, home: Zone) -> List<Text> {
+// With a `count`, the bill lists only that many appliances.
+pub fn bill(
+  state: State,
+  from: time.Date,
+  to: time.Date,
+  home: Zone,
+  count: Size? = none,
+) -> List<Text> {
   // Its parts have all the energy that's saved for its days, which is what their reports total.
-  claim before charge_lines(items) {
+  claim before charge_lines(items, _) {
     items.sum(item => item.amount.joules) == joules_of_days(state, from.through(to), home)
   }
 
@@ -144,7 +151,7 @@ pub fn bill(state: State, from: time.Date, to: time.Date, home: Zone) -> List<Te
   heading: List<Text> = [
     "bill {from} {to} measured {measured}s of {seconds}s priced {priced} of {dates.size} days",
   ]
-  heading + charge_lines(sums.items())
+  heading + charge_lines(sums.items(), count)
 }
 
 // Returns the price of each of `count` minutes from `start`, by the house's clock.
@@ -155,27 +162,28 @@ fn prices_of(tariff: Tariff, start: Int, count: Size, home: Zone) -> List<Price>
   })
 }
 
-// Returns the total's line, and then one for each item.
-fn charge_lines(items: [Item]) -> List<Text> {
+// Returns the total's line, and then one for each charge.
+fn charge_lines(items: [Item], count: Size?) -> List<Text> {
   // The total is the nearest hundredth to the exact one. The costs below it add up to just that,
   // and each is under a hundredth from its exact cost.
   spec joules = items.sum(item => item.amount.joules)
   claim any money.round_costs returned costs {
     costs.sum() == (items.sum(item => item.cost) + 1_800_000_000) / 3_600_000_000
       and costs.size == items.size
-      and result.size == items.size + 1
+      and (count is not none or result.size == items.size + 1)
       and result[0] == "total {joules / 3600}Wh {joules}J {money.text(costs.sum())}"
       and any bills.charges_for returned charges {
         charges.size == items.size and every i, item in items {
           charges[i].is_for(item, costs[i])
-            and result[i + 1] == charge_line(charges[i])
+            and (count is not none or result[i + 1] == charge_line(charges[i]))
             and costs[i] >= 0
             and (costs[i] * 3_600_000_000 - item.cost).abs() < 3_600_000_000
         }
       }
   }
 
-  charges = bills.charges_for(items)
+  full = bills.charges_for(items)
+  charges = if count is some(listed) { bills.shorten(full, listed) } else { full }
   total = energy.amount_after(0, items.sum(item => item.amount.joules))
   cost = money.text(charges.sum(charge => charge.hundredths))
   var lines: List<Text> = ["total {in_units(total)} {cost}"]
@@ -188,6 +196,7 @@ fn charge_line(charge: Charge) -> Text {
   figures = "{charge.watt_hours}Wh {charge.joules}J {cost}"
   match charge.part {
     :appliance(name) => "appliance {figures} {name}"
+    :other(count) => "other {figures} appliances {count}"
     :background => "background {figures}"
     :unexplained => "unexplained {figures}"
     :standing => "standing {cost}"

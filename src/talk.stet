@@ -87,10 +87,10 @@ fn respond(request: Request, reader: Str, home: Zone) -> List<Text> fails Reject
       save_name(id, name)
       []
     }
-    :bill(from, to) => {
+    :bill(from, to, count) => {
       // A busy year takes over a second, which mustn't hold up the monitor or other readers.
       saved = database.state()
-      cores.compute(() => reports.bill(saved, from, to, home)) else fail :down
+      cores.compute(() => reports.bill(saved, from, to, home, count)) else fail :down
     }
     :tariffs => reports.tariff_list(database.state())
     :set_tariff(date, tariff) => {
