@@ -70,7 +70,8 @@ A request is one line, and the first is `AUTH TOKEN`. A reply is `OK N` and then
 | `BILL FROM TO [COUNT]` | As below, for both dates and those between. With a count, it's a [short bill](#short-bills) |
 
 A group with no name is shown as `#1`, and an unassigned run or a load in doubt as `?`. Joules are
-exact, and each line's watt-hours are rounded up or down so that they add up too.
+exact, and each line's watt-hours are rounded up or down so that they add up too. A short bill's
+`other` has the sum of several lines' watt-hours.
 
 The errors are `ERR syntax`, `ERR missing` (no such group or tariff), `ERR range` (a bill that ends
 before it begins, or has over 366 days), `ERR denied` (not the family) and `ERR down` (the change may
@@ -125,6 +126,9 @@ may be 0. Had that house also run two small appliances, `BILL 2026-01-01 2026-01
 
 - `other` adds up the watt-hours, joules and costs of the lines that it replaces, and ends with how
   many they were. The remaining lines read as they do in the full bill.
+- There's one exception. If that sum would be a hundredth or more from `other`'s exact cost, the short
+  bill's own lines are rounded by the rule above. The total is the same, but a line's cost may then
+  be a hundredth from what the full bill shows.
 - With `COUNT` appliances or fewer, the reply is the full bill.
 
 ## How it estimates

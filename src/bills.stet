@@ -161,5 +161,14 @@ pub fn shorten(full: [Charge], count: Size) -> List<Charge> {
     hundredths: hidden.sum(charge => charge.hundredths),
   }
 
-  full[..count] + [other] + full[end..]
+  var short = full[..count] + [other] + full[end..]
+
+  // The hidden costs' rounding can add up to a hundredth, and no cost may be that far out (rule 9
+  // in NOTES.md). Only then does a short bill depart from the full one's costs.
+  if not money.is_close(other.hundredths, other.cost) {
+    costs = money.round_costs(short.map(charge => charge.cost))
+    for i, edit charge in short { charge.hundredths = costs[i] }
+  }
+
+  short
 }

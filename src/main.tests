@@ -1008,3 +1008,23 @@ test "other has its lines' watt-hours, even when they were all rounded the same 
     expect listed_by("{two_days} 3")[3..] == ["other 78Wh 275400J 0.00 appliances 3"]
   })
 }
+
+test "other is never a hundredth from its exact cost, though the sum of its lines' costs is" {
+  with_server(() => {
+    // Five appliances use 60 Wh each, which costs 0.004.
+    send_minutes(0, [(3, 0)])
+    for i, minutes in [3, 4, 5, 6, 10] {
+      send_minutes(3 + 15 * i, [(minutes, 3600 / minutes), (15 - minutes, 0)])
+    }
+
+    expect ask("TARIFF 2026-01-01 0 00:00 0.06667") == []
+    expect listed_by(two_days).map(line => line.contains(" 0.01 "))
+      == [true, true, false, false, false]
+    expect ask("{two_days} 2")[1..5] == [
+      "total 300Wh 1080000J 0.02",
+      "appliance 60Wh 216000J 0.01 #1",
+      "appliance 60Wh 216000J 0.00 #2",
+      "other 180Wh 648000J 0.01 appliances 3",
+    ]
+  })
+}

@@ -54,4 +54,9 @@ pub fn round_costs(exact: [Cost]) -> List<Int> {
   rounded
 }
 
+// Whether a rounded cost is under a hundredth from the exact one.
+pub fn is_close(hundredths: Int, exact: Cost) -> Bool {
+  exact - hundredth < i128(hundredths) * hundredth < exact + hundredth
+}
+
 pub fn text(hundredths: Int) -> Text { "{hundredths / 100}.{(hundredths % 100).zero_pad(2)}" }
