@@ -65,6 +65,15 @@ def check(monitor, reader):
     assert int(bill[1][3].replace(".", "")) == (exact + 18_000) // 36_000
     assert seconds < 10
 
+    began = time.monotonic()
+    replies.write(BILL.replace("\n", " 5\n"))
+    replies.flush()
+    short = read_reply(replies)
+    seconds = time.monotonic() - began
+    print(f"its short bill took {seconds:.2f} s")
+    assert short[:2] == bill[:2] and short[7][-2:] == ["appliances", str(len(bill) - 10)]
+    assert seconds < 10
+
     # A reader who asks for many at once gets them all, and doesn't hold up the monitor.
     replies.write(BILL * 12)
     replies.flush()

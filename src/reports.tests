@@ -310,3 +310,39 @@ fn hundredths_on(line: Str) -> Int {
   line.words().first_where(word => word.has('.'))?.replace(".", "").to_int()
     else panic("a bill's line has a cost")
 }
+
+// Returns a line's watt-hours and joules.
+fn energy_on(line: Str) -> (Int, Int) {
+  watt_hours = line.words().get(1)?.trim_suffix("Wh").to_int() else panic("they come second")
+  (watt_hours, joules_on(line))
+}
+
+test "any short bill has the full one's heading, total and energy, and its first appliances" (
+  spells: [Spell],
+  names: [(SmallId, Load)],
+  price: Price,
+) {
+  var state = house_with(spells, names)
+  tariff = Tariff { standing: price, rates: [tariffs.Rate { from: 0, price }] }
+  expect state.set_tariff(date_of(0), tariff)
+  full = bill(state, date_of(0), date_of(1), Zone.new_utc())
+  appliances = full.count(line => line.starts_with("appliance"))
+  expect bill(state, date_of(0), date_of(1), Zone.new_utc(), appliances) == full
+  for count in 0..appliances {
+    var short = bill(state, date_of(0), date_of(1), Zone.new_utc(), count)
+    expect short[..2] == full[..2] and short.size == count + 6
+    expect short[2..].sum(line => hundredths_on(line)) == hundredths_on(full[1])
+
+    other = short.remove(2 + count)
+    hidden = full[2 + count..2 + appliances]
+    expect other.starts_with("other ") and other.ends_with(" appliances {hidden.size}")
+    expect energy_on(other)
+      == (hidden.sum(line => energy_on(line).0), hidden.sum(line => joules_on(line)))
+
+    shown = full[..2 + count] + full[2 + appliances..]
+    expect short.map(line => without_cost(line)) == shown.map(line => without_cost(line))
+    if hundredths_on(other) == hidden.sum(line => hundredths_on(line)) { expect short == shown }
+  }
+}
+
+fn without_cost(line: Str) -> Text { line.words().filter(word => not word.has('.')).join(" ") }

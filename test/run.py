@@ -82,9 +82,16 @@ def hundredths(line):
 
 def check_busiest_bill(powers):
     """The tariff's price for a kWh is the number of the hour."""
-    _, total, *parts = ask(f"BILL {FIRST_DAY} {FIRST_DAY + datetime.timedelta(days=DAYS - 1)}")
+    request = f"BILL {FIRST_DAY} {FIRST_DAY + datetime.timedelta(days=DAYS - 1)}"
+    heading, total, *parts = ask(request)
     exact = sum(watts * (at // 3600 % 24) for at, watts in enumerate(powers[: DAYS * 86_400]))
     assert hundredths(total) == (exact + 18_000) // 36_000 == sum(map(hundredths, parts))
+
+    assert ask(f"{request} 999") == [heading, total, *parts]
+    for count in [0, 5, len(parts) - 4]:
+        short = ask(f"{request} {count}")
+        assert short[:2] == [heading, total] and len(short) == count + 6
+        assert sum(map(hundredths, short[2:])) == hundredths(total)
 
 
 def check_dearest_year():
