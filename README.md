@@ -213,12 +213,19 @@ proved of the saved data holds for a folder that began empty and that only this 
   that's given for its minute.
 - A bill's parts add up to all the energy that's saved for its days, in joules and in watt-hours.
 - The total is the parts' exact cost to the nearest hundredth. The costs below it add up to just that,
-  and none is negative, or a hundredth or more from its exact cost. Those that are rounded up would
-  have lost most, or are the earlier of equals.
+  and none is negative, or a hundredth or more from its exact cost. That holds for a short bill and
+  its `other` too. In a full bill, those that are rounded up would have lost most, or are the earlier
+  of equals.
+- The appliances are dearest first, by exact cost. A short bill has the full one's total and its first
+  `COUNT` appliances, and never hides one that's dearer than one that it lists.
+- `other` has the number, joules and watt-hours of the lines that it replaces, and the remaining lines
+  keep their energy. It has the sum of their costs, and the remaining lines keep theirs, whenever that
+  sum is under a hundredth from its exact cost.
 - A tariff's price at a time is that of its last time at or before it, or else its last price.
 - Only tested: that `BILL` divides each day by the same runs as `DAY`, finding a day's tariff and a
-  minute's time on the clock, the order of the appliances, the first line, the wording of the lines
-  below the total and of costs, printing `TARIFFS`, and that no sum overflows.
+  minute's time on the clock, the order of appliances that cost the same, the first line (and that a
+  short bill's is the same), the wording of the lines below the total and of costs, printing
+  `TARIFFS`, and that no sum overflows.
 
 **Who may do what**
 - A datagram adds readings, or gets a reply, only if its first word is the monitor's token. The rest

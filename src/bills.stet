@@ -83,6 +83,19 @@ fn Usage.add(edit self, portions: [Portion], prices: [Price]) {
   }
 }
 
+// Whether the appliances are dearest first, and are followed by the parts that every bill has.
+pub spec fn is_in_order(items: [Item]) -> Bool {
+  end = items.size - 3
+  end >= 0
+    and items[end].part is :background
+    and items[end + 1].part is :unexplained
+    and items[end + 2].part is :standing
+    and every later in 0..end {
+      items[later].part is :appliance(_)
+        and every earlier in 0..later { items[earlier].cost >= items[later].cost }
+    }
+}
+
 // Returns the appliances, dearest first, and then the other parts. Watt-hours are rounded before
 // they're sorted, as a day's are.
 pub fn Bill.items(self) -> List<Item> {
@@ -91,12 +104,13 @@ pub fn Bill.items(self) -> List<Item> {
   claim result.sum(item => item.amount.watt_hours) == @joules() / 3600
   claim result.sum(item => item.cost) == @cost()
   claim result.size == @appliances.size + 3 and every item in result { @is_shown_by(item) }
+  claim is_in_order(result)
 
   var appliances = List<Item>(), listed = 0
   for appliance, usage in @appliances {
     invariant listed == appliances.sum(item => item.amount.joules)
     invariant listed / 3600 == appliances.sum(item => item.amount.watt_hours)
-    invariant every item in appliances { @is_shown_by(item) }
+    invariant every item in appliances { item.part is :appliance(_) and @is_shown_by(item) }
     invariant listed + _rest.entry_list().sum(each => each.value.joules)
       == @appliances.values().sum(each => each.joules)
     invariant appliances.sum(item => item.cost) + _rest.entry_list().sum(each => each.value.cost)
@@ -125,15 +139,29 @@ fn Item.name(self) -> Str {
   if @part is :appliance(name) { name } else { "" }
 }
 
-pub spec fn Charge.is_for(self, item: Item, hundredths: Int) -> Bool {
+pub spec fn Charge.is_for(self, item: Item) -> Bool {
   @part == item.part
     and @joules == item.amount.joules
     and @watt_hours == item.amount.watt_hours
     and @cost == item.cost
-    and @hundredths == hundredths
+}
+
+// Whether the costs add up to the nearest hundredth to their exact total, and none is negative, or
+// a hundredth or more from its exact cost.
+pub spec fn is_well_rounded(charges: [Charge]) -> Bool {
+  charges.sum(charge => charge.hundredths)
+      == (charges.sum(charge => charge.cost) + 1_800_000_000) / 3_600_000_000
+    and every charge in charges {
+      charge.hundredths >= 0
+        and (charge.hundredths * 3_600_000_000 - charge.cost).abs() < 3_600_000_000
+    }
 }
 
 pub fn charges_for(items: [Item]) -> List<Charge> {
+  claim result.size == items.size and every i, item in items { result[i].is_for(item) }
+  claim result.sum(charge => charge.cost) == items.sum(item => item.cost)
+  claim is_well_rounded(result)
+
   costs = money.round_costs(items.map(item => item.cost))
   List.filled_by(items.size, i => {
     Item { part, amount, cost } = items[i]
@@ -147,8 +175,41 @@ pub fn charges_for(items: [Item]) -> List<Charge> {
   })
 }
 
+// Whether two charges are the same, but for how their cost was rounded.
+spec fn Charge.is_like(self, charge: Charge) -> Bool {
+  self == Charge { ..charge, hundredths: @hundredths }
+}
+
 // Keeps the first `count` appliances of a full bill, and replaces the rest by one charge.
 pub fn shorten(full: [Charge], count: Size) -> List<Charge> {
+  // Nothing is lost or counted twice, and every cost is still close to its exact one.
+  claim result.sum(charge => charge.joules) == full.sum(charge => charge.joules)
+  claim result.sum(charge => charge.watt_hours) == full.sum(charge => charge.watt_hours)
+  claim result.sum(charge => charge.cost) == full.sum(charge => charge.cost)
+  claim if is_well_rounded(full) { is_well_rounded(result) }
+
+  // Only the appliances after the first `count` are replaced.
+  spec appliances = full.size - 3
+  claim if appliances <= count {
+    result == full
+  } else {
+    result.size == count + 4
+      and result[count].part is :other(replaced)
+      and replaced == appliances - count
+      and every i in 0..count { result[i].is_like(full[i]) }
+      and every i in 0..3 { result[count + 1 + i].is_like(full[appliances + i]) }
+  }
+
+  // If the sum of their costs is close enough, it's used, and nothing else changes.
+  claim if count < appliances {
+    spec added = full[count..appliances].sum(charge => charge.hundredths)
+    spec exact = full[count..appliances].sum(charge => charge.cost)
+    if (added * 3_600_000_000 - exact).abs() < 3_600_000_000 {
+      result[count].hundredths == added
+        and result == full[..count] + [result[count]] + full[appliances..]
+    }
+  }
+
   end = full.size - 3  // The background, the unexplained rest and the standing charge come last.
   if count >= end { return full }
 
@@ -165,10 +226,15 @@ pub fn shorten(full: [Charge], count: Size) -> List<Charge> {
 
   // The hidden costs' rounding can add up to a hundredth, and no cost may be that far out (rule 9
   // in NOTES.md). Only then does a short bill depart from the full one's costs.
-  if not money.is_close(other.hundredths, other.cost) {
-    costs = money.round_costs(short.map(charge => charge.cost))
-    for i, edit charge in short { charge.hundredths = costs[i] }
-  }
-
+  if not money.is_close(other.hundredths, other.cost) { round_afresh(edit short) }
   short
+}
+
+fn round_afresh(edit charges: List<Charge>) {
+  claim is_well_rounded(charges)
+
+  costs = money.round_costs(charges.map(charge => charge.cost))
+  for i, edit charge in charges { charge.hundredths = costs[i] }
+  prove charges.map(charge => charge.hundredths) == costs
+  prove charges.map(charge => charge.cost) == (old charges).map(charge => charge.cost)
 }

@@ -132,6 +132,8 @@ pub fn bill(
     items.sum(item => item.amount.joules) == joules_of_days(state, from.through(to), home)
   }
 
+  claim before charge_lines(items, listed) { bills.is_in_order(items) and listed == count }
+
   dates = from.through(to)
   var sums = Bill {}, seconds = 0, measured = 0, priced = 0
   for done, date in dates {
@@ -164,26 +166,47 @@ fn prices_of(tariff: Tariff, start: Int, count: Size, home: Zone) -> List<Price>
 
 // Returns the total's line, and then one for each charge.
 fn charge_lines(items: [Item], count: Size?) -> List<Text> {
-  // The total is the nearest hundredth to the exact one. The costs below it add up to just that,
-  // and each is under a hundredth from its exact cost.
+  // Whatever the count, the total is the nearest hundredth to the exact one. The costs below it add
+  // up to just that, and each is under a hundredth from its exact cost.
   spec joules = items.sum(item => item.amount.joules)
-  claim any money.round_costs returned costs {
-    costs.sum() == (items.sum(item => item.cost) + 1_800_000_000) / 3_600_000_000
-      and costs.size == items.size
-      and (count is not none or result.size == items.size + 1)
-      and result[0] == "total {joules / 3600}Wh {joules}J {money.text(costs.sum())}"
-      and any bills.charges_for returned charges {
-        charges.size == items.size and every i, item in items {
-          charges[i].is_for(item, costs[i])
-            and (count is not none or result[i + 1] == charge_line(charges[i]))
-            and costs[i] >= 0
-            and (costs[i] * 3_600_000_000 - item.cost).abs() < 3_600_000_000
-        }
-      }
+  claim any bills.shorten returned charges {
+    spec hundredths = charges.sum(charge => charge.hundredths)
+    hundredths == (items.sum(item => item.cost) + 1_800_000_000) / 3_600_000_000
+      and bills.is_well_rounded(charges)
+      and result.size == charges.size + 1
+      and result[0] == "total {joules / 3600}Wh {joules}J {money.text(hundredths)}"
+      and every i, charge in charges { result[i + 1] == charge_line(charge) }
   }
 
-  full = bills.charges_for(items)
-  charges = if count is some(listed) { bills.shorten(full, listed) } else { full }
+  // A full bill has a charge for each item, and a short one is cut at its count.
+  claim if count is none {
+    any money.round_costs returned costs {
+      every bills.shorten returned charges {
+        charges.size == items.size and costs.size == items.size and every i, item in items {
+          charges[i].is_for(item) and charges[i].hundredths == costs[i]
+        }
+      }
+    }
+  }
+
+  claim before bills.shorten(_, listed) { count is none or count == listed }
+
+  // An appliance that's dearer than a listed one is listed too.
+  claim if bills.is_in_order(items) {
+    every bills.shorten returned charges {
+      every listed in charges {
+        every i, item in items {
+          if listed.part is :appliance(_)
+              and item.part is :appliance(_)
+              and item.cost > listed.cost {
+            i < charges.size and charges[i].is_for(item)
+          }
+        }
+      }
+    }
+  }
+
+  charges = bills.shorten(bills.charges_for(items), count else items.size)
   total = energy.amount_after(0, items.sum(item => item.amount.joules))
   cost = money.text(charges.sum(charge => charge.hundredths))
   var lines: List<Text> = ["total {in_units(total)} {cost}"]
