@@ -181,8 +181,8 @@ proved of the saved data holds for a folder that began empty and that only this 
   level, and the bounds of 9999-12-31, which has no next day.
 
 **Runs**
-- A run is a fall and a waiting switch-on, each with its own time and size. The rise is within 15 W
-  or a quarter of the fall, and at most seven days before it.
+- A run is a fall and a switch-on that was waiting for one, each with its own time and size. The rise
+  is within 15 W or a quarter of the fall, and at most seven days before it.
 - A fall is paired exactly when one waiting switch-on fits it clearly best, by over 5 W and over 1%.
   Switch-ons that fit equally well stop waiting, and no later run has them.
 - The runs that are saved are just those pairs. No step is in two of them, none lasts through a
@@ -191,26 +191,30 @@ proved of the saved data holds for a folder that began empty and that only this 
   then saved with just the groups that either step fits best.
 - `RUNS` has one line for each saved run that touched the day, earliest first. It ends with the run's
   group's name or number. For a tie it ends with the name that all of its groups have, or else `?`.
-- Only tested: finding the steps, when else a switch-on is given up, saving the right group for a run
-  that isn't a tie, the groups' averages, and printing `GROUPS` and times.
+- Only tested: finding the steps, saving the right group for a run that isn't a tie, the groups'
+  averages, and printing `GROUPS` and times.
+- It isn't proved that a switch-on goes on waiting while its load is on. One that's given up too soon
+  gets no run, and can be missing from `NOW`.
 
 **Loads that are on**
 - A load that's waiting or in doubt counts as on, unless it's over seven days old or the latest
   reading is too low for it. It has no group if it's in doubt, or fits two appliances equally well.
 - A load in doubt never becomes a run. Each step makes the same run, and leaves the same switch-ons
-  waiting, as if no load were in doubt.
-- Of switch-ons that a fall fits equally well, it puts all but the newest in doubt. It puts no other
-  in doubt, unless it gives that one up, and fits a load in doubt and no waiting one. A silence of up
-  to 30 minutes puts every load in doubt. Each stays so until a longer silence, unless a fall fits it
-  and no waiting switch-on, it's over seven days old, the level has no room for half of it, or 64
+  waiting, as if the loads in doubt had been forgotten. So when one goes off, its fall can still end
+  or give up another load.
+- A silence of up to 30 minutes puts every load in doubt.
+- A fall that fits several switch-ons equally well puts all but the newest in doubt. Any other fall
+  puts a load in doubt only if it gives that load up, and fits a load in doubt but no waiting one.
+- A load stays in doubt until a silence of over 30 minutes, or a fall that fits it and no waiting
+  switch-on. It leaves sooner only if it's over seven days old, the level is too low for it, or 64
   others are in doubt.
-- Only tested: timing the silence, that a load in doubt does leave and which one, that the loads which
-  its fall gives up are put in doubt, overdue loads, and printing `NOW`.
+- Only tested: working out how low is too low for a load, timing the silence, that a load in doubt does
+  leave and which one, that the loads which its fall gives up are put in doubt, overdue loads, and
+  printing `NOW`.
 
 **Bills**
-- Each joule of a minute goes to just one of its day's parts. `DAY` and `BILL` both add up that one
-  division. In a bill, each part gains just its joules of each day, each charged once at the price
-  that's given for its minute.
+- When a day is divided, each joule of each minute goes to just one part. When it's added to a bill,
+  each part gains just its own joules, each charged once at the price that was found for its minute.
 - A bill's parts add up to all the energy that's saved for its days, in joules and in watt-hours.
 - The total is the parts' exact cost to the nearest hundredth. The costs below it add up to just that,
   and none is negative, or a hundredth or more from its exact cost. That holds for a short bill and
@@ -222,10 +226,10 @@ proved of the saved data holds for a folder that began empty and that only this 
   keep their energy. It has the sum of their costs, and the remaining lines keep theirs, whenever that
   sum is under a hundredth from its exact cost.
 - A tariff's price at a time is that of its last time at or before it, or else its last price.
-- Only tested: that `BILL` divides each day by the same runs as `DAY`, finding a day's tariff and a
-  minute's time on the clock, the order of appliances that cost the same, the first line (and that a
-  short bill's is the same), the wording of the lines below the total and of costs, printing
-  `TARIFFS`, and that no sum overflows.
+- Only tested: that a bill gives each part the same energy as its days' `DAY`s do, and that it finds
+  the right price for each minute and the right standing charge for each day. So are the order of
+  appliances that cost the same, the first line (and that a short bill's is the same), printing the
+  costs, the lines below the total and `TARIFFS`, and that no sum overflows.
 
 **Who may do what**
 - A datagram adds readings, or gets a reply, only if its first word is the monitor's token. The rest
