@@ -1028,3 +1028,50 @@ test "other is never a hundredth from its exact cost, though the sum of its line
     ]
   })
 }
+
+test "a heater stays on when two smaller loads go off together beneath it" {
+  with_server(() => {
+    send_minutes(0, [(10, 100), (10, 700), (10, 1300), (10, 3300), (440, 2100)])
+    expect ask("NOW").last() == "overdue 2026-01-01T00:30:00+00:00 26940s 2000W limit 21600s ?"
+
+    send_minutes(480, [(961, 100)])
+    expect ask("RUNS 2026-01-01") == ["run 2026-01-01T00:30:00+00:00 27000s 2000W #1"]
+    expect ask("TARIFF 2026-01-01 0 00:00 0.30") == []
+    expect ask("BILL 2026-01-01 2026-01-01") == [
+      "bill 2026-01-01 2026-01-01 measured 86400s of 86400s priced 1 of 1 days",
+      "total 17900Wh 64440000J 5.37",
+      "appliance 15000Wh 54000000J 4.50 #1",
+      "background 2400Wh 8640000J 0.72",
+      "unexplained 500Wh 1800000J 0.15",
+      "standing 0.00",
+    ]
+  })
+}
+
+// A heater drifts up through these levels, a freezer starts, and the heater stops.
+fn send_drifting_heater(levels: [Int; 3]) {
+  send_tens([100, 3100, levels[0], levels[1], levels[2], levels[2] + 100])
+  send_minutes(60, [(420, 200)])
+}
+
+const drifting_heater = "run 2026-01-01T00:10:00+00:00 3000s 3000W #1"
+
+test "a freezer stays on when a heater that has drifted up goes off beneath it" {
+  levels = each([3120, 3140, 3160], [3126, 3152, 3179])
+  with_server(() => {
+    send_drifting_heater(levels)
+    expect ask("NOW")[1..] == ["overdue 2026-01-01T00:50:00+00:00 25740s 100W limit 21600s ?"]
+    send_minutes(480, [(5, 100)])
+    expect ask("RUNS 2026-01-01")
+      == [drifting_heater, "run 2026-01-01T00:50:00+00:00 25800s 100W #2"]
+  })
+}
+
+test "a freezer is taken to have gone off with a heater whose fall could have been both" {
+  with_server(() => {
+    send_drifting_heater([3126, 3152, 3180])
+    expect ask("NOW")[1..] == []
+    send_minutes(480, [(5, 100)])
+    expect ask("RUNS 2026-01-01") == [drifting_heater]
+  })
+}
