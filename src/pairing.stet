@@ -96,6 +96,27 @@ spec fn has_room(level: Int, on: SwitchOn) -> Bool {
   level >= max(on.floor, on.below) + on.watts / 2
 }
 
+// Whether `level` leaves under half of this load above the house's lowest.
+spec fn has_faded(level: Int, on: SwitchOn) -> Bool { level < on.floor + on.watts / 2 }
+
+spec fn is_newest_fit(step: Step, on: SwitchOn, all: [SwitchOn]) -> Bool {
+  fits_best(step, on, all) and every other in all {
+    if fits_best(step, other, all) { other.at <= on.at }
+  }
+}
+
+spec fn far_exceeds(on: SwitchOn, rest: Int) -> Bool {
+  on.watts - rest > 15 and 4 * (on.watts - rest) > rest
+}
+
+// Whether this fall is too small for a load, without the one of `all` that it ends, if there is
+// one.
+spec fn is_too_small_for(step: Step, on: SwitchOn, all: [SwitchOn]) -> Bool {
+  far_exceeds(on, drop(step)) or any ended in all {
+    is_newest_fit(step, ended, all) and far_exceeds(on, drop(step) - ended.watts)
+  }
+}
+
 spec fn includes(ons: [SwitchOn], on: SwitchOn) -> Bool {
   any each in ons { each.at == on.at and each.watts == on.watts }
 }
@@ -174,6 +195,26 @@ pub fn Pairing.add(edit self, step: Step) -> Run? {
         and every other in old @waiting { not could_end(step, other) }
       if step.at - on.at <= 7 * 86_400 and has_room(step.after, on) and not may_end {
         is_kept(on, @in_doubt)
+      }
+    }
+  }
+
+  // No load is taken to have gone off with something else at a fall that's too small for it. Unless
+  // it's too old, has faded out or fits the fall best, it goes on waiting, or stays in doubt.
+  claim if (old self).is_valid() and drop(step) >= 0 {
+    every on in old @waiting {
+      if is_too_small_for(step, on, old @waiting) and not fits_best(step, on, old @waiting) {
+        includes(@waiting, on) or step.at - on.at > 7 * 86_400 or has_faded(step.after, on)
+      }
+    }
+  }
+
+  claim if (old self).is_valid() and drop(step) >= 0 {
+    spec rivals = if (old self).ends_a_doubt(step) { old @in_doubt } else { old @waiting }
+    every on in old @in_doubt {
+      spec may_end = (old self).ends_a_doubt(step) and fits_best(step, on, rivals)
+      if is_too_small_for(step, on, rivals) and not may_end {
+        is_kept(on, @in_doubt) or step.at - on.at > 7 * 86_400 or has_faded(step.after, on)
       }
     }
   }
