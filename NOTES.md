@@ -25,6 +25,7 @@
 10. A bill never disagrees with its days about a joule, and every joule is charged once at most.
 11. A short bill has the same first line and the same total as the full one.
 12. A short bill never hides an appliance that's dearer, by exact cost, than one that it lists.
+13. No load is taken to have gone off with something else at a fall that's too small for it.
 
 ## Other rules that a user would notice
 - A run gets its energy only once it has ended. Until then that energy is unexplained or background,
@@ -34,9 +35,9 @@
 - Switch-ons that fit a fall equally well make no run, even if they're of one appliance.
 - A load, in doubt or not, leaves `NOW` and makes no run:
   - when the monitor is silent for over 1,800 seconds;
-  - when the house's level shows that it has gone off with something else. If that fall ends a load
-    in doubt, a waiting one is put in doubt instead, unless the level rules it out even with that
-    load gone;
+  - when it has gone off with something else, at a fall that isn't too small for it and leaves under
+    half of it above what was beneath it. If that fall ends a load in doubt, a waiting one is put in
+    doubt instead, unless it's ruled out even with that load gone;
   - when it has faded out, so that a steady level leaves under half of it above the house's lowest
     of the day or two before it;
   - after seven days;

@@ -136,6 +136,10 @@ may be 0. Had that house also run two small appliances, `BILL 2026-01-01 2026-01
   A step is a change that leaves that band, and is of 30 W or more.
 - A fall is paired with the closest switch-on that's within 15 W or a quarter of it. The run's power
   is the smaller of the two steps.
+- A load that's missing from the level after a fall has gone off with something else, unless the fall
+  is too small for it. Take from the fall the waiting switch-on that it ends, if any. It's too small if
+  the load exceeds the rest by over 15 W and by over a quarter of that rest. For a load in doubt, one
+  in doubt that the fall ends is taken from it too.
 - A run joins the closest group within 10 W or 8%, or else starts a new one.
 - Two fits are equally good if they're within 5 W or 1% of each other. The step is then unassigned,
   and its energy isn't given to any appliance.
@@ -193,8 +197,10 @@ proved of the saved data holds for a folder that began empty and that only this 
   group's name or number. For a tie it ends with the name that all of its groups have, or else `?`.
 - Only tested: finding the steps, saving the right group for a run that isn't a tie, the groups'
   averages, and printing `GROUPS` and times.
-- It isn't proved that a switch-on goes on waiting while its load is on. One that's given up too soon
-  gets no run, and can be missing from `NOW`.
+- At a fall that's too small for it, and that it doesn't fit best, a switch-on goes on waiting, unless
+  it's over seven days old or has faded out. A load in doubt stays likewise, unless 64 others are in doubt.
+- Beyond that, it isn't proved that a switch-on goes on waiting while its load is on. One that's given
+  up too soon gets no run, and can be missing from `NOW`.
 
 **Loads that are on**
 - A load that's waiting or in doubt counts as on, unless it's over seven days old or the latest

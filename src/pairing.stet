@@ -109,8 +109,7 @@ spec fn far_exceeds(on: SwitchOn, rest: Int) -> Bool {
   on.watts - rest > 15 and 4 * (on.watts - rest) > rest
 }
 
-// Whether this fall is too small for a load, without the one of `all` that it ends, if there is
-// one.
+// Whether this fall is too small for a load, once any of `all` that it ends is taken from it.
 spec fn is_too_small_for(step: Step, on: SwitchOn, all: [SwitchOn]) -> Bool {
   far_exceeds(on, drop(step)) or any ended in all {
     is_newest_fit(step, ended, all) and far_exceeds(on, drop(step) - ended.watts)
@@ -209,8 +208,8 @@ pub fn Pairing.add(edit self, step: Step) -> Run? {
     }
   }
 
+  spec rivals = if (old self).ends_a_doubt(step) { old @in_doubt } else { old @waiting }
   claim if (old self).is_valid() and drop(step) >= 0 {
-    spec rivals = if (old self).ends_a_doubt(step) { old @in_doubt } else { old @waiting }
     every on in old @in_doubt {
       spec may_end = (old self).ends_a_doubt(step) and fits_best(step, on, rivals)
       if is_too_small_for(step, on, rivals) and not may_end {
@@ -294,6 +293,18 @@ pub fn Pairing.add(edit self, step: Step) -> Run? {
   prove if (old self).is_valid() {
     every on in @in_doubt {
       if stopped.any(each => each.at == on.at) { matches.is_empty() and could_end(step, on) }
+    }
+  }
+
+  prove if (old self).is_valid() {
+    (every on in fits { rivals.has(on) and fits_best(step, on, rivals) }) and every on in rivals {
+      if fits_best(step, on, rivals) { fits.has(on) }
+    }
+  }
+
+  prove if (old self).is_valid() {
+    every on in rivals {
+      if is_newest_fit(step, on, rivals) { stopped.last() == on }
     }
   }
 
@@ -396,7 +407,17 @@ fn best_matches(waiting: [SwitchOn], fall: Watts) -> List<SwitchOn> {
   claim if is_in_order(waiting) { is_in_order(result) }
 
   sizes = waiting.map(on => on.watts)
-  waiting.filter(on => fit.is_best(fall, on.watts, sizes, tolerance: max(15, fall / 4)))
+  waiting.filter(on => fit.is_best(fall, on.watts, sizes, tolerance(fall)))
+}
+
+// A switch-on may differ by this much from the fall that ends it.
+fn tolerance(fall: Int) -> Int { max(15, fall / 4) }
+
+// Whether a fall to `level` has to leave this load on.
+spec fn outlasts(on: SwitchOn, matches: [SwitchOn], fall: Int, level: Int) -> Bool {
+  rest = fall - (matches.last()?.watts else 0)
+  (has_room(level, on) or (far_exceeds(on, rest) and not has_faded(level, on)))
+    and every each in matches { each.at != on.at }
 }
 
 // Returns the switch-ons that are left after a fall to `level`. All of its matches are taken out.
@@ -411,10 +432,10 @@ fn left_on(waiting: [SwitchOn], matches: [SwitchOn], fall: Watts, level: Watts) 
   }
 
   claim every on in waiting {
-    if has_room(level, on) and matches.all(each => each.at != on.at) { includes(result, on) }
+    if outlasts(on, matches, fall, level) { includes(result, on) }
   }
 
-  unmatched_watts = fall - (matches.first()?.watts else 0)
+  rest = fall - (matches.last()?.watts else 0)
   var left = List<SwitchOn>(), stopped_watts = 0, stopped_floor: Watts = meter.max_watts
   for done, on in waiting {
     invariant every kept in left {
@@ -425,8 +446,8 @@ fn left_on(waiting: [SwitchOn], matches: [SwitchOn], fall: Watts, level: Watts) 
     below = max(on.below - stopped_watts, 0)
     lowered = SwitchOn { ..on, floor: min(on.floor, stopped_floor), below }
 
-    // Two things that go off together make one large fall.
-    went_off_too = unmatched_watts >= on.watts / 2 and level < below + on.watts / 2
+    // Two things that go off together make one fall that's large enough for both.
+    went_off_too = on.watts <= rest + tolerance(rest) and level < below + on.watts / 2
     if matches.any(each => each.at == on.at) or went_off_too or lowered.is_ruled_out_by(level) {
       stopped_watts += on.watts
       stopped_floor = lowered.floor
@@ -453,9 +474,7 @@ fn Pairing.left_in_doubt(
   }
 
   claim every on in doubted {
-    if (@waiting.has(on) or @in_doubt.has(on))
-        and has_room(level, on)
-        and stopped.all(each => each.at != on.at) {
+    if (@waiting.has(on) or @in_doubt.has(on)) and outlasts(on, stopped, fall, level) {
       is_kept(on, result)
     }
   }

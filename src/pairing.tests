@@ -66,11 +66,28 @@ test "a load that goes off along with a larger one stops waiting" {
   expect waiting_after(steps_through([50, 550, 650, 2650, 550])) == [500]
 }
 
-test "a load has gone off with a fall if over half of it is missing, from the fall and the level" {
+test "a load has gone off with a fall that's large enough, if the level lacks over half of it" {
   both: List<(Watts, Watts)> = [(0, 1000), (1000, 1100)]
-  expect waiting_after(both + [(1099, 1049)]) == [1000]
-  expect waiting_after(both + [(1098, 1049)]) == [1000, 100]
-  expect waiting_after(both + [(1100, 1050)]) == [1000, 100]
+  expect waiting_after(both + [(1249, 1049)]) == [1000]
+  expect waiting_after(both + [(1099, 1049)]) == [1000, 100]
+  expect waiting_after(both + [(1250, 1050)]) == [1000, 100]
+}
+
+test "a fall is too small for a load that exceeds its rest by over 15 W and over a quarter" {
+  (watts, least_rest) = each((40, 25), (100, 80), (500, 400))
+  lacking = each(0, 1)
+  silence_after = each(0, 1, 2)  // This many of the two loads are in doubt.
+
+  // The load starts above the house's lowest, and a heater joins it. The heater then stops.
+  var pairing = Pairing()
+  pairing.note_level(start, 0)
+  for i, (before, after) in steps_through([1000, 1000 + watts, 4000 + watts]) {
+    _ = pairing.add(Step { at: start + 60 * i, before, after })
+    if i + 1 == silence_after { pairing.note_silence(121) }
+  }
+
+  _ = pairing.add(Step { at: start + 120, before: 4000 + least_rest - lacking, after: 1000 })
+  expect pairing.loads().map(on => Int(on.watts)) == List.filled(lacking, watts)
 }
 
 test "a load isn't taken to be off because the one beneath it has gone off" {
@@ -159,6 +176,15 @@ test "a load in doubt leaves when it goes off along with a larger one" {
 test "a fall that ends a load in doubt puts in doubt all that it gives up, and no other" {
   expect doubts_after([100, 3100], later: [3100, 5100, 5200, 2200]) == [(1, 2000), (2, 100)]
   expect doubts_after([100, 3100], later: [3100, 10_100, 7100]) == []
+}
+
+test "a load goes on waiting when a much smaller one in doubt stops beneath it" {
+  var pairing = Pairing()
+  _ = pair(edit pairing, [(100, 2100)])
+  pairing.note_silence(121)
+  _ = pairing.add(Step { at: start + 600, before: 2100, after: 5100 })
+  _ = pairing.add(Step { at: start + 660, before: 5100, after: 3100 })
+  expect pairing.waiting.map(on => on.watts) == [3000] and pairing.in_doubt.is_empty()
 }
 
 test "it doesn't put in doubt a load that the level rules out even with the other gone" {
