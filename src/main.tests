@@ -1075,3 +1075,21 @@ test "a freezer is taken to have gone off with a heater whose fall could have be
     expect ask("RUNS 2026-01-01") == [drifting_heater]
   })
 }
+
+test "a water heater outlasts a car, during whose charge a days-old heater in doubt went off" {
+  has_kettle = each(false, true)
+  with_server(() => {
+    noon = 2 * 1440 + 720  // This is on the 3rd.
+    send_minutes(0, [(10, 100), (noon - 10, 2100)])
+    if has_kettle { send_minutes(noon, [(3, 4100)]) } else { send_minutes(noon + 2, [(1, 2100)]) }
+    send_minutes(noon + 3, [(57, 2100), (10, 9300), (10, 7300), (40, 10_300), (480, 3100)])
+    expect ask("NOW")[1..] == ["overdue 2026-01-03T13:20:00+00:00 31140s 3000W limit 21600s ?"]
+
+    send_minutes(noon + 600, [(121, 100)])
+    expect ask("RUNS 2026-01-03") == [
+      "run 2026-01-03T13:00:00+00:00 3600s 7200W #1",
+      "run 2026-01-03T13:20:00+00:00 31200s 3000W #2",
+    ]
+    expect ask("DAY 2026-01-03")[2] == "appliance 26000Wh 93600000J #2"
+  })
+}
