@@ -306,3 +306,91 @@ test "unlike appliances that switch cleanly are all followed, in any order and f
       == on_since.values().sorted()
   }
 }
+
+table Pause | seconds: Int {
+  minute    | 60
+  hour      | 3600
+  night     | 8 * 3600
+  day       | 86_400
+}
+
+test "whatever was on for days before a silence, a load that starts once it's all off gets its run" (
+  base: u8,
+  days_old: [Appliance; 2],
+  switches: [(Appliance, Pause)],
+) {
+  var pairing = Pairing(), on_since = Map<Appliance, Int>(), at = start, level: Watts = base
+  for appliance in Set.of(days_old) {
+    at += 60
+    on_since[appliance] = at
+    _ = pairing.add(Step { at, before: level, after: level + appliance.watts })
+    level += appliance.watts
+  }
+
+  for day in 1..=2 { pairing.note_level(at + day * 86_400, level) }
+  at += 2 * 86_400
+  pairing.note_silence(121)
+
+  silence = at
+  var doubts_until = at
+  for (appliance, pause) in switches {
+    at += pause.seconds
+    if at - start > 7 * 86_400 { break }
+    if on_since.any((_, since) => since < silence) { doubts_until = at }
+
+    watts = appliance.watts
+    began = on_since.swap_remove(appliance)
+    if began is none { on_since[appliance] = at }
+    after = if began is none { level + watts } else { level - watts }
+    run = pairing.add(Step { at, before: level, after })
+    if run is not none or (began else at) > doubts_until {
+      expect run == began.map(since => Run { start: since, end: at, rise: watts, fall: watts })
+    }
+
+    level = after
+    pairing.note_level(at, level)
+    expect pairing.still_on(Reading { at, watts: level }).map(on => Int(on.at))
+      == on_since.values().sorted()
+  }
+}
+
+type Charge = waiting | in_doubt | unseen
+type HeaterWatts = Int where 600 <= it <= 3000
+type LaterWatts = Int where 30 <= it <= 3000
+
+test "once a load in doubt has left, a later one fades out just at half of it above the background" (
+  first_base: u8,
+  base: u8,
+  heater: HeaterWatts,
+  is_days_old: Bool,
+  charge: Charge,
+  later: LaterWatts,
+) {
+  // The background drifts while a heater is on for days. A charger hides it as the heater stops.
+  var pairing = Pairing(), at = start
+  beneath: Watts = if is_days_old { first_base } else { base }
+  _ = pairing.add(Step { at, before: beneath, after: beneath + heater })
+  for _ in 0..2 {
+    at += if is_days_old { 86_400 } else { 60 }
+    pairing.note_level(at, heater + base)
+  }
+
+  charging = 7200 + Int(base)
+  if charge is :waiting { pairing.note_silence(121) }
+  if charge is not :unseen {
+    _ = pairing.add(Step { at: at + 60, before: heater + base, after: heater + charging })
+  }
+
+  if charge is not :waiting { pairing.note_silence(121) }
+  _ = pairing.add(Step { at: at + 120, before: heater + charging, after: charging })
+  _ = pairing.add(Step { at: at + 180, before: charging, after: charging + later })
+
+  // The charger fades out, and then the later load does.
+  pairing.note_level(at + 240, later / 2 + base)
+  expect pairing.waiting.map(on => Int(on.watts)) == [later]
+
+  // A waiting load hands on its floor, which may be from when the background was lower.
+  floor: Watts = if charge is :waiting { min(beneath, Watts(base)) } else { base }
+  pairing.note_level(at + 300, later / 2 + floor - 1)
+  expect pairing.waiting.is_empty()
+}
