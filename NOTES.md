@@ -7,6 +7,10 @@
   0.012. Rule 9 is kept: just such a bill has its own lines rounded afresh, here to 0.01, 0.00 and an
   `other` of 0.01. Its total is the same, but a line that's shown can be a hundredth from the full
   bill's. The alternative is to exempt `other` from rule 9, so that the two bills always read alike.
+- **Should a load that was already waiting also be spared, once a load in doubt has left?** Only one that
+  starts later has to be. But a car that charges for days hands on its lowest level to those, so the
+  loads that go on waiting have theirs lowered too. That also keeps a water heater that started just
+  before the load in doubt went off. The fall itself is judged as if that load had been forgotten.
 
 ## Rules that must always hold
 1. A day's appliances, background and unexplained remainder add up exactly to its measured total,
@@ -39,7 +43,7 @@
     half of it above what was beneath it. If that fall ends a load in doubt, a waiting one is put in
     doubt instead, unless it's ruled out even with that load gone;
   - when it has faded out, so that a steady level leaves under half of it above the house's lowest
-    of the day or two before it;
+    of the day or two before it, less any load in doubt that has since left at its own fall;
   - after seven days;
   - when it's the oldest of 65 that are waiting for their falls, or of more than 64 in doubt.
 - Two loads that are on are each judged alone. So a 1 kW charger that fades out beside a 3 kW heater

@@ -154,6 +154,8 @@ may be 0. Had that house also run two small appliances, `BILL 2026-01-01 2026-01
   that fits it and no waiting switch-on. Of several that fit equally well, the newest leaves. Any
   waiting loads that this fall gives up are put in doubt, unless the level rules them out even with
   that load gone.
+- Once a load in doubt has left at its fall, its power no longer counts in the house's lowest level,
+  by which the others are judged to have faded out.
 - A minute is quiet if any of it was measured and no run touches it, assigned or not. On a day with
   at least 60 of them, the background is the power that 95% of them reach. It's taken out of every
   measured minute first, as far as that minute's energy goes, and the runs share the rest.
@@ -207,7 +209,7 @@ proved of the saved data holds for a folder that began empty and that only this 
   reading is too low for it. It has no group if it's in doubt, or fits two appliances equally well.
 - A load in doubt never becomes a run. Each step makes the same run, and leaves the same switch-ons
   waiting, as if the loads in doubt had been forgotten. So when one goes off, its fall can still end
-  or give up another load.
+  or give up another load. After that fall, no waiting load needs a higher level than it would have.
 - A silence of up to 30 minutes puts every load in doubt.
 - A fall that fits several switch-ons equally well puts all but the newest in doubt. Any other fall
   puts a load in doubt only if it gives that load up, and fits a load in doubt but no waiting one.
@@ -215,8 +217,8 @@ proved of the saved data holds for a folder that began empty and that only this 
   switch-on. It leaves sooner only if it's over seven days old, the level is too low for it, or 64
   others are in doubt.
 - Only tested: working out how low is too low for a load, timing the silence, that a load in doubt does
-  leave and which one, that the loads which its fall gives up are put in doubt, overdue loads, and
-  printing `NOW`.
+  leave and which one, that the loads which its fall gives up are put in doubt, that no later load
+  fades out for want of its power, overdue loads, and printing `NOW`.
 
 **Bills**
 - When a day is divided, each joule of each minute goes to just one part. When it's added to a bill,

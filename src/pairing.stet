@@ -29,11 +29,12 @@ pub fn Run.seconds(self) -> Int { @end - @start }
 pub data SwitchOn {
   at: UnixTime,
   watts: Watts,
-  floor: Watts,  // the house's lowest level in the day or two before, unless `left_on` lowers it
+  floor: Watts,  // the house's lowest level of the day or two before, less loads that stop
   below: Watts,  // the level that it was added to, less what has been switched off since
 }
 
-// The lowest steady levels of a UTC day, and of the last day before it that had one.
+// The lowest steady levels of a UTC day, and of the last day before it that had one. They leave out
+// the loads in doubt that have since ended.
 data Lows { day: Int = 0, current: Watts = meter.max_watts, previous: Watts = meter.max_watts }
 
 pub type Pairing {
@@ -229,7 +230,7 @@ pub fn Pairing.add(edit self, step: Step) -> Run? {
   }
 
   @latest_step = step.at
-  @lows.note(step.at, min(step.before, step.after))
+  @lows.note(step.at, step.before)
   @waiting.retain(on => not on.has_expired(step.at))
   @in_doubt.retain(on => not on.has_expired(step.at))
   if step.is_rise() {
@@ -262,10 +263,7 @@ pub fn Pairing.add(edit self, step: Step) -> Run? {
     if step.at - on.at <= 7 * 86_400 { @in_doubt.has(on) }
   }
 
-  prove if any on in old @waiting { could_end(step, on) } { matches.size > 0 } by {
-    spec closest = @waiting.min_by(each => misfit(step, each))
-    prove closest is some(best) and is_closest(drop(step), best, @waiting)
-  }
+  prove if any on in old @waiting { could_end(step, on) } { matches.size > 0 }
 
   // A load in doubt gets only a fall that no waiting switch-on fits. The newest fit has stopped.
   fits = if matches.is_empty() { best_matches(@in_doubt, step.watts()) } else { copy matches }
@@ -319,19 +317,33 @@ pub fn Pairing.add(edit self, step: Step) -> Run? {
 
   prove every on in matches { (old @waiting).has(on) }
   @waiting = waiting
+  if matches.is_empty() and stopped is [ended] {
+    @lows.leave_out(ended, fall: step.watts())
+    @waiting = @waiting.map(on => on.without(ended))
+  }
+
+  @lows.note(step.at, step.after)
   [on] = matches[..] else return none
   Run { start: on.at, end: step.at, rise: on.watts, fall: step.watts() }
 }
 
-// A step makes the same run, and leaves the same switch-ons waiting, as if no load were in doubt.
-// This is only here for its claim.
-pub fn doubts_cost_no_run(take pairing: Pairing, step: Step) -> Bool {
+// Takes a step with and without the loads in doubt. This is only here for its claims.
+pub fn doubts_cost_no_run(edit pairing: Pairing, edit without: Pairing, step: Step) -> Bool {
   require step.at > pairing.latest_step
-  claim result
 
-  var without = Pairing { ..pairing, in_doubt: [] }
+  // It makes the same run, and leaves the same switch-ons waiting, none with a higher floor.
+  claim result
+  claim pairing.waiting.size == without.waiting.size and every i, on in pairing.waiting {
+    on == SwitchOn { ..without.waiting[i], floor: on.floor }
+      and on.floor <= without.waiting[i].floor
+  }
+
+  // Nothing else differs, unless it ends a load in doubt.
+  claim (old pairing).ends_a_doubt(step)
+    or without == Pairing { ..pairing, in_doubt: without.in_doubt }
+
+  without = Pairing { ..pairing, in_doubt: [] }
   pairing.add(step) == without.add(step)
-    and without == Pairing { ..pairing, in_doubt: without.in_doubt }
 }
 
 // Takes the level at which the house is steady, and gives up the loads that have faded out of it.
@@ -405,6 +417,12 @@ fn best_matches(waiting: [SwitchOn], fall: Watts) -> List<SwitchOn> {
   }
 
   claim if is_in_order(waiting) { is_in_order(result) }
+  claim if result.is_empty() {
+    every on in waiting { (on.watts - fall).abs() > max(15, fall / 4) }
+  } by {
+    spec closest = waiting.min_by(on => (on.watts - fall).abs())
+    prove if closest is some(best) { not is_closest(fall, best, waiting) }
+  }
 
   sizes = waiting.map(on => on.watts)
   waiting.filter(on => fit.is_best(fall, on.watts, sizes, tolerance(fall)))
@@ -488,8 +506,26 @@ fn SwitchOn.has_expired(self, now: UnixTime) -> Bool { now - @at > max_run_secon
 // Whether the house is using too little for this to be on, as when a charger has faded out.
 fn SwitchOn.is_ruled_out_by(self, level: Watts) -> Bool { level < @floor + @watts / 2 }
 
+// Lowers the floor that this load hands on when it stops, as `left_on` does for a waiting `ended`.
+fn SwitchOn.without(self, ended: SwitchOn) -> SwitchOn {
+  if ended.at < @at { SwitchOn { ..self, floor: min(@floor, ended.floor) } } else { self }
+}
+
 fn Lows.note(edit self, at: UnixTime, level: Watts) {
   day = at / 86_400
   if day != @day { self = Lows { day, previous: @current } }
   @current = min(@current, level)
+}
+
+fn Lows.leave_out(edit self, ended: SwitchOn, fall: Watts) {
+  @current = low_without(@current, @day, ended, fall)
+  @previous = low_without(@previous, @day - 1, ended, fall)
+}
+
+// Returns what a day's lowest level would have been without a load. That's the load's own floor, as
+// far as its two steps allow. If it wasn't on all day, that level may have had none of it.
+fn low_without(low: Watts, day: Int, ended: SwitchOn, fall: Watts) -> Watts {
+  least = if ended.at / 86_400 < day { min(ended.watts, fall) } else { 0 }
+  share = (low - ended.floor).clamp(least, max(ended.watts, fall))
+  max(low - share, 0)
 }

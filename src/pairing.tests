@@ -314,7 +314,7 @@ table Pause | seconds: Int {
   day       | 86_400
 }
 
-test "whatever was on for days before a silence, a load that starts once it's all off gets its run" (
+test "after days-old loads in doubt, all stay in sight, and those that start later get their runs" (
   base: u8,
   days_old: [Appliance; 2],
   switches: [(Appliance, Pause)],
@@ -331,12 +331,11 @@ test "whatever was on for days before a silence, a load that starts once it's al
   at += 2 * 86_400
   pairing.note_silence(121)
 
-  silence = at
   var doubts_until = at
   for (appliance, pause) in switches {
     at += pause.seconds
     if at - start > 7 * 86_400 { break }
-    if on_since.any((_, since) => since < silence) { doubts_until = at }
+    if not pairing.in_doubt.is_empty() { doubts_until = at }
 
     watts = appliance.watts
     began = on_since.swap_remove(appliance)
@@ -393,4 +392,44 @@ test "once a load in doubt has left, a later one fades out just at half of it ab
   floor: Watts = if charge is :waiting { min(beneath, Watts(base)) } else { base }
   pairing.note_level(at + 300, later / 2 + floor - 1)
   expect pairing.waiting.is_empty()
+}
+
+test "a load in doubt leaves the house's lowest as it found it, though its two steps differ" {
+  rise = each(1900, 2400)
+  var pairing = Pairing()
+  _ = pairing.add(Step { at: start, before: 100, after: 100 + rise })
+  for day in 1..=2 { pairing.note_level(start + day * 86_400, 2100) }
+  pairing.note_silence(121)
+  for i, (before, after) in steps_through([9300, 7300, 7400]) {
+    _ = pairing.add(Step { at: start + 2 * 86_400 + 60 * i, before, after })
+  }
+
+  expect pairing.waiting.map(on => on.floor) == [100]
+}
+
+// Returns what's waiting after these steps, which follow two days of a 2,000 W heater and a
+// silence.
+fn waiting_after_old_doubt(levels: [Watts], hours_apart: Int = 1) -> List<Watts> {
+  var pairing = Pairing(), at = start + 2 * 86_400
+  _ = pairing.add(Step { at: start, before: 100, after: 2100 })
+  for day in 1..=2 { pairing.note_level(start + day * 86_400, 2100) }
+  pairing.note_silence(121)
+  for (before, after) in steps_through(levels) {
+    _ = pairing.add(Step { at, before, after })
+    for _ in 0..hours_apart {
+      at += 3600
+      pairing.note_level(at, after)
+    }
+  }
+
+  pairing.waiting.map(on => on.watts)
+}
+
+test "a load outlasts a car that hid the end of a load in doubt, however long ago that was" {
+  expect waiting_after_old_doubt([2100, 9300, 7300, 10_300, 3100], each(1, 48)) == [3000]
+  expect waiting_after_old_doubt([2100, 9300, 12_300, 10_300, 3100]) == [3000]
+}
+
+test "at the very fall of a days-old load in doubt, the others are judged as if it were forgotten" {
+  expect waiting_after_old_doubt([2100, 5100, 3100]) == []
 }
