@@ -1093,3 +1093,36 @@ test "a water heater outlasts a car, during whose charge a days-old heater in do
     expect ask("DAY 2026-01-03")[2] == "appliance 26000Wh 93600000J #2"
   })
 }
+
+test "a car that has no run doesn't make the background more than the house mostly drew" {
+  with_server(() => {
+    send_minutes(23 * 60, [(10, 100), (1370, 1100), (30, 8300), (150, 7300)])
+    send_minutes(49 * 60 + 2, [(58, 7300), (61, 100)])
+    expect ask("DAY 2026-01-02")[1..] == [
+      "total 39300Wh 141480000J",
+      "appliance 22500Wh 81000000J #1",
+      "background 2400Wh 8640000J 100W",
+      "unexplained 14400Wh 51840000J",
+    ]
+    expect ask("TARIFF 2026-01-01 0 00:00 0.30") == []
+    expect ask("BILL 2026-01-02 2026-01-02")[1..5] == [
+      "total 39300Wh 141480000J 11.79",
+      "appliance 22500Wh 81000000J 6.75 #1",
+      "background 2400Wh 8640000J 0.72",
+      "unexplained 14400Wh 51840000J 4.32",
+    ]
+  })
+}
+
+test "the runs come first once the quiet minutes are 30 W above the whole day" {
+  (extra, heater, background, unexplained) = each(
+    (29, " 1800000J #1", " 95248800J 1129W", " 0J"),
+    (30, " 81000000J #1", " 8640000J 100W", " 7416000J"),
+  )
+  with_server(() => {
+    send_minutes(23 * 60, [(10, 100), (1370, 1100), (30, 2100 + extra), (91, 1100 + extra)])
+    lines = ask("DAY 2026-01-02")
+    expect lines.size == 5 and lines[2].ends_with(heater)
+    expect lines[3].ends_with(background) and lines[4].ends_with(unexplained)
+  })
+}
