@@ -53,6 +53,12 @@ spec fn quiet_count(start: Int, minutes: [Minute], runs: [LabeledRun]) -> Int {
     .count(i => minutes[i].seconds > 0 and not is_touched(start + 60 * i, runs))
 }
 
+// Whether 95% of the measured minutes reach this power.
+spec fn most_reach(watts: Int, minutes: [Minute]) -> Bool {
+  20 * minutes.count(each => each.seconds > 0 and each.joules / each.seconds < watts)
+    <= minutes.count(each => each.seconds > 0)
+}
+
 // The energy that these minutes have for a constant power, if nothing else is taken from them.
 spec fn joules_up_to(watts: Int, minutes: [Minute]) -> Int {
   minutes.sum(minute => min(minute.joules, watts * minute.seconds))
@@ -112,6 +118,9 @@ pub fn break_down(start: Int, minutes: [Minute], runs: [LabeledRun]) -> Breakdow
     result.background.joules == joules_up_to(result.background_watts, minutes)
   }
 
+  // The background is never 30 W or more above what 95% of the measured minutes reach.
+  claim most_reach(result.background_watts - 29, minutes)
+
   parts = divide(start, minutes, runs)
   shares = shares_of(parts.appliances)
   listed = shares.sum(share => share.amount.joules)
@@ -145,6 +154,8 @@ pub fn divide(start: Int, minutes: [Minute], runs: [LabeledRun]) -> Division {
   claim if quiet_count(start, minutes, runs) >= 60 {
     joules_from(result.background) == joules_up_to(result.background_watts, minutes)
   }
+
+  claim most_reach(result.background_watts - 29, minutes)
 
   quiet = quiet_minutes(start, minutes, runs)
   var left = copy minutes

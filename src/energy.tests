@@ -124,3 +124,28 @@ test "whatever ran, the parts take from each minute just the energy that it has"
 
   expect minutes.all(minute => minute.joules == 0)
 }
+
+type Spell = Int where 0 <= it <= 100
+
+fn reached_by_most(powers: [Int]) -> Int {
+  powers.filter(watts => 20 * powers.count(each => each < watts) <= powers.size).max() else 0
+}
+
+test "the background is the quiet minutes', unless that's 30 W or more above the whole day's" (
+  quiet_watts: u8,
+  busy_watts: u8,
+  busy_minutes: Spell,
+  run_watts: u8,
+) {
+  busy = List.filled(busy_minutes, Int(busy_watts))
+  quiet = List.filled(60, Int(quiet_watts))
+  day = break_down(midnight, minutes_at(busy + quiet), [ran("a", -1, 60 * busy_minutes, run_watts)])
+  limit = reached_by_most(busy + quiet) + 30
+  expect day.background_watts < limit
+  expect day.background_watts
+    == if quiet_watts < limit {
+      Int(quiet_watts)
+    } else {
+      reached_by_most(busy.map(watts => max(watts - run_watts, 0)) + quiet)
+    }
+}
