@@ -30,6 +30,7 @@
 11. A short bill has the same first line and the same total as the full one.
 12. A short bill never hides an appliance that's dearer, by exact cost, than one that it lists.
 13. No load is taken to have gone off with something else at a fall that's too small for it.
+14. A day's background is never 30 W or more above what 95% of its measured minutes reach.
 
 ## Other rules that a user would notice
 - A run gets its energy only once it has ended. Until then that energy is unexplained or background,

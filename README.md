@@ -160,7 +160,8 @@ may be 0. Had that house also run two small appliances, `BILL 2026-01-01 2026-01
   at least 60 of them, the background is the power that 95% of them reach. It's taken out of every
   measured minute first, as far as that minute's energy goes, and the runs share the rest.
 - On a day with fewer, the runs come first, and the background is the power that 95% of the measured
-  minutes still reach.
+  minutes still reach. The same goes for a day whose quiet minutes would give a background of 30 W or
+  more above what 95% of all its measured minutes reach.
 - A load is overdue after twice the length of its group's long runs (NOTES.md has the details).
 
 It can't tell apart two appliances of the same power, or two that switch at the same moment, and it
@@ -181,10 +182,11 @@ proved of the saved data holds for a folder that began empty and that only this 
 - The appliances, background and unexplained rest add up exactly to the total, in joules and in
   watt-hours. No appliance gets more than its own runs' power times their time in that day, so an
   unassigned run gives none to any.
-- On a day with at least 60 quiet minutes, the background gets its power from every measured minute,
-  as far as that minute's energy goes, whatever ran then.
+- The background's power is never 30 W or more above what 95% of the day's measured minutes reach.
+- On a day with at least 60 quiet minutes that keep to that limit, the background gets its power from
+  every measured minute, as far as that minute's energy goes, whatever ran then.
 - Only tested: printing `DAY`'s other lines, that an appliance does get its energy, the background's
-  level, and the bounds of 9999-12-31, which has no next day.
+  exact level, and the bounds of 9999-12-31, which has no next day.
 
 **Runs**
 - A run is a fall and a switch-on that was waiting for one, each with its own time and size. The rise

@@ -5,6 +5,9 @@ import ./pairing { Run }
 // With fewer quiet minutes than this, a day's background is found from what its runs leave.
 const min_quiet_minutes = 60
 
+// So it is if they're this far above the whole day, since a load that has no run must be in them.
+const inflated_watts = 30
+
 // A run has no appliance if it's unassigned.
 pub data LabeledRun { appliance: Text?, run: Run }
 
@@ -48,15 +51,27 @@ spec fn is_touched(minute_start: Int, runs: [LabeledRun]) -> Bool {
   }
 }
 
-spec fn quiet_count(start: Int, minutes: [Minute], runs: [LabeledRun]) -> Int {
+spec fn quiet_of(start: Int, minutes: [Minute], runs: [LabeledRun]) -> [Minute] {
   range_list(0, minutes.size)
-    .count(i => minutes[i].seconds > 0 and not is_touched(start + 60 * i, runs))
+    .map(i => if is_touched(start + 60 * i, runs) { Minute {} } else { minutes[i] })
+    .filter(minute => minute.seconds > 0)
 }
 
 // Whether 95% of the measured minutes reach this power.
 spec fn most_reach(watts: Int, minutes: [Minute]) -> Bool {
-  20 * minutes.count(each => each.seconds > 0 and each.joules / each.seconds < watts)
-    <= minutes.count(each => each.seconds > 0)
+  20 * count_under(watts, minutes) <= minutes.count(each => each.seconds > 0)
+}
+
+spec fn count_under(watts: Int, minutes: [Minute]) -> Int {
+  minutes.count(each => each.seconds > 0 and each.joules / each.seconds < watts)
+}
+
+// Whether there's an hour of quiet minutes, which reach under 30 W more than the whole day does.
+spec fn has_low_quiet_hour(start: Int, minutes: [Minute], runs: [LabeledRun]) -> Bool {
+  quiet = quiet_of(start, minutes, runs)
+  quiet.size >= 60 and every watts: Int {
+    if most_reach(watts, quiet) { most_reach(watts - 29, minutes) }
+  }
 }
 
 // The energy that these minutes have for a constant power, if nothing else is taken from them.
@@ -113,8 +128,9 @@ pub fn break_down(start: Int, minutes: [Minute], runs: [LabeledRun]) -> Breakdow
       }
   }
 
-  // On a day with an hour of quiet, no run takes any of the background's energy.
-  claim if quiet_count(start, minutes, runs) >= 60 {
+  // On a day with an hour of quiet that isn't inflated, no run takes any of the background's
+  // energy.
+  claim if has_low_quiet_hour(start, minutes, runs) {
     result.background.joules == joules_up_to(result.background_watts, minutes)
   }
 
@@ -151,21 +167,29 @@ pub fn divide(start: Int, minutes: [Minute], runs: [LabeledRun]) -> Division {
     joules_from(portions) <= most_used_by(appliance, runs, start, start + 60 * minutes.size)
   }
 
-  claim if quiet_count(start, minutes, runs) >= 60 {
+  claim if has_low_quiet_hour(start, minutes, runs) {
     joules_from(result.background) == joules_up_to(result.background_watts, minutes)
   }
 
   claim most_reach(result.background_watts - 29, minutes)
 
   quiet = quiet_minutes(start, minutes, runs)
+  quiet_watts = constant_watts(quiet)
+  is_background_first =
+    quiet.size >= min_quiet_minutes and quiet_watts < constant_watts(minutes) + inflated_watts
+  prove most_reach(quiet_watts, quiet)
+  prove if quiet.size > 0 { minutes.count(each => each.seconds > 0) > 0 } by {
+    prove any minute in minutes { minute == quiet[0] }
+  }
+
   var left = copy minutes
-  (background_watts, background, appliances) = if quiet.size >= min_quiet_minutes {
-    watts = constant_watts(quiet)
-    portions = take_background(edit left, watts)
-    (watts, portions, take_appliances(edit left, start, runs))
+  (background_watts, background, appliances) = if is_background_first {
+    portions = take_background(edit left, quiet_watts)
+    (quiet_watts, portions, take_appliances(edit left, start, runs))
   } else {
     by_appliance = take_appliances(edit left, start, runs)
     watts = constant_watts(left)
+    proof taking_lowers(watts - 29, minutes, left)
     (watts, take_background(edit left, watts), by_appliance)
   }
 
@@ -190,7 +214,7 @@ fn portions_of(minutes: [Minute]) -> List<Portion> {
 
 // Returns the minutes of which some was measured, and that no run touches.
 fn quiet_minutes(start: Int, minutes: [Minute], runs: [LabeledRun]) -> List<Minute> {
-  claim result.size == quiet_count(start, minutes, runs)
+  claim result == quiet_of(start, minutes, runs)
 
   var untouched = copy minutes
   for done, each in runs {
@@ -226,8 +250,11 @@ fn take_appliances(
       == (old left)[i].joules
   }
 
+  claim is_left_of(old left, left)
+
   var used = Map<Text, List<Portion>>()
   for at, each in runs {
+    invariant is_left_of(old left, left)
     invariant left.size == old left.size
       and joules_in(left) + used.values().sum(portions => joules_from(portions))
         == joules_in(old left)
@@ -252,6 +279,7 @@ fn take_appliances(
 fn take_run(edit left: List<Minute>, start: Int, run: Run) -> List<Portion> {
   claim left.size == old left.size and joules_in(left) + joules_from(result) == joules_in(old left)
   claim joules_from(result) <= most_used(run, start, start + 60 * left.size)
+  claim is_left_of(old left, left)
   claim every i in 0..left.size {
     left[i].joules + taken_from(i, result) == (old left)[i].joules
   }
@@ -273,8 +301,52 @@ fn take_run(edit left: List<Minute>, start: Int, run: Run) -> List<Portion> {
 // Returns the power that 95% of the measured minutes reach. The very lowest would be at the mercy
 // of one bad reading.
 fn constant_watts(minutes: [Minute]) -> Int {
+  claim every watts: Int {
+    most_reach(watts, minutes) == (watts <= result or minutes.count(each => each.seconds > 0) == 0)
+  }
+
   powers = minutes.filter(each => each.seconds > 0).map(each => each.joules / each.seconds).sorted()
-  if powers.is_empty() { 0 } else { powers[powers.size / 20] }
+  prove every watts: Int {
+    count_under(watts, minutes) == powers.count(power => power < watts)
+  }
+
+  if powers.is_empty() { return 0 }
+  prove every watts: Int {
+    most_reach(watts, minutes) == (watts <= powers[powers.size / 20])
+  } by {
+    rank_bounds_count(powers, powers.size / 20, watts)
+  }
+
+  powers[powers.size / 20]
+}
+
+proof fn rank_bounds_count(powers: [Int], rank: Int, watts: Int) {
+  require 0 <= rank < powers.size
+  require every j in 0..powers.size {
+    every i in 0..j { powers[i] <= powers[j] }
+  }
+
+  claim (powers.count(power => power < watts) <= rank) == (watts <= powers[rank])
+
+  count_join(powers[..rank], powers[rank..], power => power < watts)
+  count_range(powers[..rank], power => power < watts)
+  count_range(powers[rank..], power => power < watts)
+}
+
+spec fn is_left_of(minutes: [Minute], left: [Minute]) -> Bool {
+  left.size == minutes.size and every i in 0..left.size {
+    left[i].seconds == minutes[i].seconds and left[i].joules <= minutes[i].joules
+  }
+}
+
+proof fn taking_lowers(watts: Int, minutes: [Minute], left: [Minute]) {
+  require is_left_of(minutes, left)
+  claim count_under(watts, minutes) <= count_under(watts, left)
+  claim minutes.count(each => each.seconds > 0) == left.count(each => each.seconds > 0)
+
+  if left.size > 0 {
+    taking_lowers(watts, minutes[..left.size - 1], left[..left.size - 1])
+  }
 }
 
 fn take_background(edit left: List<Minute>, watts: Int) -> List<Portion> {

@@ -53,9 +53,9 @@ test "a minute is quiet if any of it was measured and no run touches it, assigne
 }
 
 test "the background is what 95% of the quiet minutes reach, and takes no more than a minute has" {
-  quiet = [10, 20, 30, 80] + List.filled(56, 100)
+  quiet = [10, 55, 60, 80] + List.filled(56, 100)
   day = break_down(midnight, minutes_at([50, 500, 0] + quiet), [ran("hob", 0, 180, 2000)])
-  expect day.background_watts == 80 and day.background.joules == 60 * (50 + 80 + 60 + 57 * 80)
+  expect day.background_watts == 80 and day.background.joules == 60 * (50 + 80 + 125 + 57 * 80)
   expect joules_of(day) == [("hob", 60 * 420)] and day.unexplained.joules == 60 * 56 * 20
 }
 
