@@ -1126,3 +1126,22 @@ test "the runs come first once the quiet minutes are 30 W above the whole day" {
     expect lines[3].ends_with(background) and lines[4].ends_with(unexplained)
   })
 }
+
+test "giving two groups one name by mistake can be undone, though a run ended meanwhile" {
+  with_server(() => {
+    run = "run 2026-01-01T00:50:00+00:00 600s 90W"
+    send_tens([100, 184, 100, 196, 100])
+    expect ask("NAME 1 freezer") == [] and ask("NAME 2 freezer") == []
+    send_minutes(50, [(10, 190)])
+    expect ask("NOW")[1..] == ["running 2026-01-01T00:50:00+00:00 540s 90W limit 21600s freezer"]
+
+    send_minutes(60, [(10, 100)])
+    expect last_run() == "{run} freezer"
+    expect ask("GROUPS")
+      == ["group 1 84W runs 1 usually 600s freezer", "group 2 96W runs 1 usually 600s freezer"]
+
+    expect ask("NAME 2 fridge") == [] and last_run() == "{run} ?"
+    restart()
+    expect last_run() == "{run} ?" and ask("DAY 2026-01-01").last() == "unexplained 15Wh 54000J"
+  })
+}
