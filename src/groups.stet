@@ -98,13 +98,22 @@ spec fn fits_two(watts: Int, all: [Candidate]) -> Bool {
   }
 }
 
-// The same rule, of the saved groups. A load that's still on is compared `by_rise`.
-pub spec fn fits_two_appliances(watts: Int, all: [Group], by_rise: Bool) -> Bool {
+// The same rule, of the saved groups and a run's step. It takes no notice of names.
+pub spec fn fits_two_groups(watts: Int, all: [Group]) -> Bool {
+  any a in all {
+    any b in all {
+      a.id != b.id and is_closest(watts, a, all, false) and is_closest(watts, b, all, false)
+    }
+  }
+}
+
+// A load that's still on is compared by its rise, and goes by today's names.
+pub spec fn fits_two_appliances(watts: Int, all: [Group]) -> Bool {
   any a in all {
     any b in all {
       not is_one_appliance(a, b)
-        and is_closest(watts, a, all, by_rise)
-        and is_closest(watts, b, all, by_rise)
+        and is_closest(watts, a, all, true)
+        and is_closest(watts, b, all, true)
     }
   }
 }
@@ -137,17 +146,19 @@ pub spec fn stand_for(candidates: [Candidate], all: [Group], by_rise: Bool) -> B
   candidates.size == all.size and every i in 0..all.size {
     candidates[i].group == all[i].id
       and candidates[i].watts == average(all[i], by_rise)
-      and candidates[i].appliance == label_of(all[i])
+      and candidates[i].appliance == if by_rise { label_of(all[i]) } else { number_of(all[i]) }
   }
 }
 
 pub spec fn label_of(group: Group) -> [u8] {
-  if group.name is some(name) { name.bytes } else { ['#'] + signed_decimal(group.id) }
+  if group.name is some(name) { name.bytes } else { number_of(group) }
 }
+
+spec fn number_of(group: Group) -> [u8] { ['#'] + signed_decimal(group.id) }
 
 pub proof fn ties_agree(watts: Int, candidates: [Candidate], all: [Group], by_rise: Bool) {
   require stand_for(candidates, all, by_rise)
-  claim fits_two(watts, candidates) == fits_two_appliances(watts, all, by_rise)
+  claim fits_two(watts, candidates) == if by_rise { fits_two_appliances(watts, all) } else { fits_two_groups(watts, all) }
 }
 
 pub fn best_match(watts: Watts, candidates: [Candidate]) -> Match {

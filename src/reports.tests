@@ -187,6 +187,53 @@ test "whatever is run and named, a tie is an appliance's just while all its grou
   }
 }
 
+fn all_reports(state: State) -> List<Text> {
+  (date, home) = (date_of(0), Zone.new_utc())
+  day(state, date, home)
+    + runs(state, date, home)
+    + bill(state, date, date, home)
+    + group_list(state)
+    + now(state, Moment.from_seconds(midnight), home)
+}
+
+fn add_level(edit state: State, watts: Int) {
+  from = state.latest?.at else midnight
+  _ = state.add_readings(List.filled_by(3, i => Reading { at: from + 60 * (i + 1), watts }))
+}
+
+test "no report depends on a name that a group no longer has" (
+  first_names: [Load?; 2],
+  events: [Event],
+  left_on: Rise,
+) {
+  // Both houses have the same readings, but one's groups are only named at the end.
+  var renamed = State(), unnamed = State(), level = 1500
+  first: List<Event> = [
+    :run(90, 0),
+    :run(105, 0),
+    :rename(1, first_names[0]),
+    :rename(2, first_names[1]),
+  ]
+  for event in first + events.first_items(60) {  // These leave the level high enough for any fall.
+    match event {
+      :run(rise, surge) => {
+        for watts in [level, level + rise, level + surge] {
+          add_level(edit renamed, watts)
+          add_level(edit unnamed, watts)
+        }
+
+        level += surge
+      }
+      :rename(id, load) => _ = renamed.set_name(id, load.map(each => "{each.name}"))
+    }
+  }
+
+  add_level(edit renamed, level + left_on)
+  add_level(edit unnamed, level + left_on)
+  for group in renamed.all_groups() { expect unnamed.set_name(group.id, group.name) }
+  expect all_reports(renamed) == all_reports(unnamed)
+}
+
 fn last_word(line: Str) -> Text { "{line.words().last() else ""}" }
 
 type Quarter = Int where 0 <= it < 96

@@ -121,7 +121,7 @@ fn State.add_reading(edit self, reading: Reading) {
     }
   }
 
-  // A new run is saved with no group just when one of its steps fits two appliances equally well.
+  // A new run is saved with no group just when one of its steps fits two groups equally well.
   claim every at: Int {
     if (old @runs).row(at) is none and @runs.row(at) is some(saved) {
       (saved.group is none) == is_tie(saved.run, old @groups)
@@ -323,13 +323,13 @@ pub fn State.running(self) -> List<Running> {
   }
 
   claim every load in result {
-    if groups.fits_two_appliances(load.on.watts, listed(@groups), true) { load.group is none }
+    if groups.fits_two_appliances(load.on.watts, listed(@groups)) { load.group is none }
   }
 
   latest = @latest else return []
   candidates = @all_groups().map(group => group.rise_candidate())
   prove every watts: meter.Watts {
-    if groups.fits_two_appliances(watts, listed(@groups), true) {
+    if groups.fits_two_appliances(watts, listed(@groups)) {
       groups.best_match(watts, candidates) is :tie
     }
   } by {

@@ -67,10 +67,10 @@ spec fn listed(table: store.Table<GroupId, Group>) -> List<Group> {
   table.entries().map(entry => entry.1)
 }
 
-// Whether either of a run's steps fits two of these groups' appliances equally well.
+// Whether either of a run's steps fits two of these groups equally well, whatever their names.
 spec fn is_tie(run: Run, table: store.Table<GroupId, Group>) -> Bool {
-  groups.fits_two_appliances(run.rise, listed(table), false)
-    or groups.fits_two_appliances(run.fall, listed(table), false)
+  groups.fits_two_groups(run.rise, listed(table))
+    or groups.fits_two_groups(run.fall, listed(table))
 }
 
 // What the reports call a run's appliance. It's none if the run is unassigned.
