@@ -31,6 +31,7 @@
 12. A short bill never hides an appliance that's dearer, by exact cost, than one that it lists.
 13. No load is taken to have gone off with something else at a fall that's too small for it.
 14. A day's background is never 30 W or more above what 95% of its measured minutes reach.
+15. For new readings, no report depends on a name that a group no longer has.
 
 ## Other rules that a user would notice
 - A run gets its energy only once it has ended. Until then that energy is unexplained or background,
@@ -52,7 +53,9 @@
 - The band for noise grows with the level, so a 40 W lamp makes no step from 5 kW up.
 - Groups go by power alone, so a kettle that's left on is a long run of the kettle, not a new group.
 - A run is grouped once, as it ends, and keeps its group. Later runs and new groups don't change
-  which groups a tie has. A tie that an earlier release saved has none, and stays `?`.
+  which groups a tie has. A tie that an earlier release saved without its groups stays `?`, and a run
+  that one gave to a group because of a shared name stays that group's.
+- `NOW` goes by today's names, so a load that fits two groups of one name equally well has that name.
 - A load's limit is twice the 90th percentile of its group's last 20 runs, and at least five minutes
   more than that percentile. It's at least six hours until the group has five runs, and exactly six
   hours for a load with no group. Loads are timed up to the latest reading.

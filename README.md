@@ -140,7 +140,8 @@ may be 0. Had that house also run two small appliances, `BILL 2026-01-01 2026-01
   is too small for it. Take from the fall the waiting switch-on that it ends, if any. It's too small if
   the load exceeds the rest by over 15 W and by over a quarter of that rest. For a load in doubt, one
   in doubt that the fall ends is taken from it too.
-- A run joins the closest group within 10 W or 8%, or else starts a new one.
+- A run joins the closest group within 10 W or 8%, or else starts a new one. Names play no part in
+  that, or in whether it's a tie, so a mistaken name can be undone.
 - Two fits are equally good if they're within 5 W or 1% of each other. The step is then unassigned,
   and its energy isn't given to any appliance.
 - A run that's tied between groups keeps all those that either of its steps fitted best. For as long
@@ -195,12 +196,12 @@ proved of the saved data holds for a folder that began empty and that only this 
   Switch-ons that fit equally well stop waiting, and no later run has them.
 - The runs that are saved are just those pairs. No step is in two of them, none lasts through a
   silence or starts with one's end, and none is ever changed or removed.
-- A run is saved with no group exactly when one of its steps fits two appliances equally well. It's
-  then saved with just the groups that either step fits best.
+- A run is saved with no group exactly when one of its steps fits two groups equally well, whatever
+  their names. It's then saved with just the groups that either step fits best.
 - `RUNS` has one line for each saved run that touched the day, earliest first. It ends with the run's
   group's name or number. For a tie it ends with the name that all of its groups have, or else `?`.
 - Only tested: finding the steps, saving the right group for a run that isn't a tie, the groups'
-  averages, and printing `GROUPS` and times.
+  averages, that no report depends on a name that a group no longer has, and printing `GROUPS` and times.
 - At a fall that's too small for it, and that it doesn't fit best, a switch-on goes on waiting, unless
   it's over seven days old or has faded out. A load in doubt stays likewise, unless 64 others are in doubt.
 - Beyond that, it isn't proved that a switch-on goes on waiting while its load is on. One that's given

@@ -66,13 +66,14 @@ pub fn Group.appliance(self) -> Text {
 // A group, with the power that a step is compared with.
 pub data Candidate { group: GroupId, appliance: Text, watts: Watts }
 
+// A saved run never changes, but a name can. So for a run, each group is an appliance of its own.
 pub fn Group.candidate(self) -> Candidate {
-  Candidate { group: @id, appliance: @appliance(), watts: @watts() }
+  Candidate { group: @id, appliance: "#{@id}", watts: @watts() }
 }
 
 // A load that's still on has shown only its switch-on, which may be well above its running power.
 pub fn Group.rise_candidate(self) -> Candidate {
-  Candidate { ..@candidate(), watts: @total_rise / @runs }
+  Candidate { group: @id, appliance: @appliance(), watts: @total_rise / @runs }
 }
 
 pub type Match = group(GroupId) | tie | nothing
@@ -158,7 +159,8 @@ spec fn number_of(group: Group) -> [u8] { ['#'] + signed_decimal(group.id) }
 
 pub proof fn ties_agree(watts: Int, candidates: [Candidate], all: [Group], by_rise: Bool) {
   require stand_for(candidates, all, by_rise)
-  claim fits_two(watts, candidates) == if by_rise { fits_two_appliances(watts, all) } else { fits_two_groups(watts, all) }
+  claim fits_two(watts, candidates)
+    == if by_rise { fits_two_appliances(watts, all) } else { fits_two_groups(watts, all) }
 }
 
 pub fn best_match(watts: Watts, candidates: [Candidate]) -> Match {

@@ -354,7 +354,7 @@ test "a name can't look empty, or hide a report's mark behind something invisibl
   })
 }
 
-test "a step between two groups of one appliance isn't a tie" {
+test "a run between two groups that already have one name is that appliance's" {
   with_server(() => {
     at = send_levels(midnight, two_loads)
     expect ask("NAME 1 oven") == [] and ask("NAME 2 Oven") == []

@@ -69,8 +69,7 @@ spec fn listed(table: store.Table<GroupId, Group>) -> List<Group> {
 
 // Whether either of a run's steps fits two of these groups equally well, whatever their names.
 spec fn is_tie(run: Run, table: store.Table<GroupId, Group>) -> Bool {
-  groups.fits_two_groups(run.rise, listed(table))
-    or groups.fits_two_groups(run.fall, listed(table))
+  groups.fits_two_groups(run.rise, listed(table)) or groups.fits_two_groups(run.fall, listed(table))
 }
 
 // What the reports call a run's appliance. It's none if the run is unassigned.
