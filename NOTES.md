@@ -1,12 +1,6 @@
 # Notes
 
 ## Open questions about the spec
-- **May a short bill's `other` be a hundredth or more from its exact cost?** It's meant to cost the sum
-  of the rounded lines that it replaces, but that can break rule 9. Five appliances of 0.004 each read
-  0.01, 0.01, 0.00, 0.00 and 0.00, so the last three would make an `other` of 0.00 that really cost
-  0.012. Rule 9 is kept: just such a bill has its own lines rounded afresh, here to 0.01, 0.00 and an
-  `other` of 0.01. Its total is the same, but a line that's shown can be a hundredth from the full
-  bill's. The alternative is to exempt `other` from rule 9, so that the two bills always read alike.
 - **Should a load that was already waiting also be spared, once a load in doubt has left?** Only one that
   starts later has to be. But a car that charges for days hands on its lowest level to those, so the
   loads that go on waiting have theirs lowered too. That also keeps a water heater that started just
@@ -25,7 +19,7 @@
    groups and set the tariffs.
 8. A load in doubt never becomes a run, and never costs another load its run.
 9. A bill's costs add up exactly to its total. None is negative, or a hundredth or more from its
-   exact cost, however many days it covers.
+   exact cost, however many days it covers. That goes for a short bill's `other` too.
 10. A bill never disagrees with its days about a joule, and every joule is charged once at most.
 11. A short bill has the same first line and the same total as the full one.
 12. A short bill never hides an appliance that's dearer, by exact cost, than one that it lists.

@@ -165,9 +165,21 @@ may be 0. Had that house also run two small appliances, `BILL 2026-01-01 2026-01
   more above what 95% of all its measured minutes reach.
 - A load is overdue after twice the length of its group's long runs (NOTES.md has the details).
 
-It can't tell apart two appliances of the same power, or two that switch at the same moment, and it
-doesn't follow a load that varies smoothly. A load in doubt may not be the one that's really on, and
-a day with few quiet minutes can still show too little background.
+## Limits
+- It can't tell apart two appliances of the same power, or two that switch at the same moment, and it
+  doesn't follow a load that varies smoothly.
+- An appliance that starts in stages and stops at once gets no run.
+- A small load that keeps varying hides other loads' steps, and can cut their runs short.
+- A silence costs the runs that span it. A load that starts in one, or outlasts one of over 30 minutes,
+  isn't in `NOW`.
+- A load in doubt may not be the one that's really on.
+- A load with no run can be billed as background. A day with few quiet minutes can still show too
+  little background.
+- Each group has its own limit, even if it shares a name. One forgotten run can set that limit until
+  the group has 11 runs.
+- After the power has read 0 W, the background can be listed as a load.
+- A stale `NOW` lists what was on at the last reading.
+- `--zone` uses built-in rules, so a change to a zone's rules needs a new build that has them.
 
 ## What's proved, and what's tested
 The proofs are about calls that return, so they don't rule out a request that panics. They take the
