@@ -178,9 +178,6 @@ pub fn divide(start: Int, minutes: [Minute], runs: [LabeledRun]) -> Division {
   is_background_first =
     quiet.size >= min_quiet_minutes and quiet_watts < constant_watts(minutes) + inflated_watts
   prove most_reach(quiet_watts, quiet)
-  prove if quiet.size > 0 { minutes.count(each => each.seconds > 0) > 0 } by {
-    prove any minute in minutes { minute == quiet[0] }
-  }
 
   var left = copy minutes
   (background_watts, background, appliances) = if is_background_first {
@@ -306,10 +303,6 @@ fn constant_watts(minutes: [Minute]) -> Int {
   }
 
   powers = minutes.filter(each => each.seconds > 0).map(each => each.joules / each.seconds).sorted()
-  prove every watts: Int {
-    count_under(watts, minutes) == powers.count(power => power < watts)
-  }
-
   if powers.is_empty() { return 0 }
   prove every watts: Int {
     most_reach(watts, minutes) == (watts <= powers[powers.size / 20])
@@ -328,8 +321,6 @@ proof fn rank_bounds_count(powers: [Int], rank: Int, watts: Int) {
 
   claim (powers.count(power => power < watts) <= rank) == (watts <= powers[rank])
 
-  count_join(powers[..rank], powers[rank..], power => power < watts)
-  count_range(powers[..rank], power => power < watts)
   count_range(powers[rank..], power => power < watts)
 }
 
