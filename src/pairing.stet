@@ -522,10 +522,12 @@ fn Lows.leave_out(edit self, ended: SwitchOn, fall: Watts) {
   @previous = low_without(@previous, @day - 1, ended, fall)
 }
 
-// Returns what a day's lowest level would have been without a load. That's the load's own floor, as
-// far as its two steps allow. If it wasn't on all day, that level may have had none of it.
+// Returns what a day's lowest level would have been without a load.
 fn low_without(low: Watts, day: Int, ended: SwitchOn, fall: Watts) -> Watts {
-  least = if ended.at / 86_400 < day { min(ended.watts, fall) } else { 0 }
-  share = (low - ended.floor).clamp(least, max(ended.watts, fall))
-  max(low - share, 0)
+  was_on_all_day = ended.at / 86_400 < day
+  if not was_on_all_day { return min(low, max(ended.floor, ended.below)) }
+
+  // Its power lies between its two steps, and is taken to be whatever comes closest to its floor.
+  watts = (low - ended.floor).clamp(min(ended.watts, fall), max(ended.watts, fall))
+  max(low - watts, 0)
 }

@@ -357,7 +357,7 @@ type Charge = waiting | in_doubt | unseen
 type HeaterWatts = Int where 600 <= it <= 3000
 type LaterWatts = Int where 30 <= it <= 3000
 
-test "once a load in doubt has left, a later one fades out just at half of it above the background" (
+test "after a load in doubt has left, a later one fades out only as it nears the background" (
   first_base: u8,
   base: u8,
   heater: HeaterWatts,
@@ -432,4 +432,15 @@ test "a load outlasts a car that hid the end of a load in doubt, however long ag
 
 test "at the very fall of a days-old load in doubt, the others are judged as if it were forgotten" {
   expect waiting_after_old_doubt([2100, 5100, 3100]) == []
+}
+
+test "brief loads in doubt don't keep an old lowest level from being forgotten" (bases: [u8; 4]) {
+  var pairing = Pairing()
+  for day, base in bases {
+    at = start + day * 86_400
+    _ = pairing.add(Step { at, before: base, after: 2000 + Int(base) })
+    expect pairing.waiting.map(on => Int(on.floor)) == [Int(min(base, bases[max(day - 1, 0)]))]
+    pairing.note_silence(121)
+    _ = pairing.add(Step { at: at + 600, before: 2000 + Int(base), after: base })
+  }
 }
