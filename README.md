@@ -133,13 +133,10 @@ may be 0. Had that house also run two small appliances, `BILL 2026-01-01 2026-01
 
 ## How it estimates
 - A level is steady after three readings and five seconds that stay within 15 W plus half a percent.
-  A step is a change that leaves that band, and is of 30 W or more.
+  A step is a change that leaves that band, and is of 30 W or more. So a 40 W lamp makes no step from
+  5 kW up.
 - A fall is paired with the closest switch-on that's within 15 W or a quarter of it. The run's power
   is the smaller of the two steps.
-- A load that's missing from the level after a fall has gone off with something else, unless the fall
-  is too small for it. Take from the fall the waiting switch-on that it ends, if any. It's too small if
-  the load exceeds the rest by over 15 W and by over a quarter of that rest. For a load in doubt, one
-  in doubt that the fall ends is taken from it too.
 - A run joins the closest group within 10 W or 8%, or else starts a new one. Names play no part in
   that, or in whether it's a tie, so a mistaken name can be undone.
 - Two fits are equally good if they're within 5 W or 1% of each other. The step is then unassigned,
@@ -148,15 +145,10 @@ may be 0. Had that house also run two small appliances, `BILL 2026-01-01 2026-01
   as they all have one name, it's that appliance's in `RUNS` and `DAY`, on past days too. `GROUPS`'
   figures and the limits never count it. Groups don't merge by themselves, so give one name to those
   of an appliance that has split.
-- When a fall fits several switch-ons equally well, the newest is taken to have stopped, and the
-  others are in doubt. A silence of up to 30 minutes leaves every load in doubt, and a longer one
-  ends them all.
-- A load in doubt stays in `NOW`, with a limit of six hours, but makes no run. It leaves at a fall
-  that fits it and no waiting switch-on. Of several that fit equally well, the newest leaves. Any
-  waiting loads that this fall gives up are put in doubt, unless the level rules them out even with
-  that load gone.
-- Once a load in doubt has left at its fall, its power no longer counts in the house's lowest level,
-  by which the others are judged to have faded out.
+- When a fall fits several switch-ons equally well, all but the newest are put in doubt. A silence of
+  up to 30 minutes puts every load in doubt.
+- A load in doubt stays in `NOW`, with a limit of six hours, but makes no run. NOTES.md says
+  [when a load leaves `NOW`](NOTES.md#when-a-load-leaves-now).
 - A minute is quiet if any of it was measured and no run touches it, assigned or not. On a day with
   at least 60 of them, the background is the power that 95% of them reach. It's taken out of every
   measured minute first, as far as that minute's energy goes, and the runs share the rest.
