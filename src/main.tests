@@ -1,17 +1,16 @@
-// These tests run the real main on a simulated network, disk and clock. The clock starts on
-// 2027-03-01, at 09:00 UTC.
+// The helpers that the tests in scenes/ share. They run the real main on a simulated network, disk
+// and clock. The clock starts on 2027-03-01, at 09:00 UTC.
 import server/scenarios {
-  checkpoint, close, power_loss, send_sigterm, set_disk_fault, start, udp_connect_to, wait,
-  write_bytes, write_bytes_until,
+  checkpoint, close, power_loss, set_disk_fault, start, udp_connect_to, wait, write_bytes,
 }
 
 with scenarios
 
-const monitor_token = "monitor-0123456789"
-const midnight = 1_803_772_800  // 2027-02-28, in UTC
-const new_year = 1_767_225_600  // 2026-01-01, in UTC
+pub const monitor_token = "monitor-0123456789"
+pub const midnight = 1_803_772_800  // 2027-02-28, in UTC
+pub const new_year = 1_767_225_600  // 2026-01-01, in UTC
 
-fn with_server_in(zone_name: Str, scenario: fn()) {
+pub fn with_server_in(zone_name: Str, scenario: fn()) {
   monitor = "MONITOR_TOKEN={monitor_token}"
   tokens = "TOKENS=family:family-0123456789,guest:guest-0123456789"
   scenarios.run(
@@ -34,16 +33,16 @@ fn with_server_in(zone_name: Str, scenario: fn()) {
   )
 }
 
-fn with_server(scenario: fn()) { with_server_in("UTC", scenario) }
+pub fn with_server(scenario: fn()) { with_server_in("UTC", scenario) }
 
 // Sends a line from the named client. Returns the reply, which is empty if there wasn't one.
-fn send(client: Str, line: Str) -> Text {
+pub fn send(client: Str, line: Str) -> Text {
   write_bytes(client, "{line}\n", 5s).bytes().utf8_lossy().trim_end()
 }
 
-fn sign_in(name: Str) { expect send(name, "AUTH {name}-0123456789") == "OK 0" }
+pub fn sign_in(name: Str) { expect send(name, "AUTH {name}-0123456789") == "OK 0" }
 
-fn restart() {
+pub fn restart() {
   power_loss()
   start([])
   close("family")
@@ -51,18 +50,18 @@ fn restart() {
 }
 
 // Returns the lines of a listing, after checking that its first line counts them.
-fn ask(request: Str) -> List<Text> {
+pub fn ask(request: Str) -> List<Text> {
   reply = send("family", request)
   lines = reply.lines()
   expect lines.first() == "OK {lines.size - 1}"
   lines[1..].map(line => "{line}")
 }
 
-fn send_readings(readings: Str) -> Text { send("monitor", "{monitor_token} {readings}") }
+pub fn send_readings(readings: Str) -> Text { send("monitor", "{monitor_token} {readings}") }
 
 // Sends a reading every `interval` seconds from `from`, for each level's number of minutes and
 // watts. Returns the time at which the next reading is due.
-fn send_levels(from: Int, levels: [(Int, Int)], interval: Int = 20) -> Int {
+pub fn send_levels(from: Int, levels: [(Int, Int)], interval: Int = 20) -> Int {
   var at = from, readings = List<Text>()
   for (minutes, watts) in levels {
     for _ in 0..minutes * 60 / interval {
@@ -73,181 +72,6 @@ fn send_levels(from: Int, levels: [(Int, Int)], interval: Int = 20) -> Int {
 
   for batch in readings.chunks(400) { expect send_readings(batch.join(" ")).starts_with("OK") }
   at
-}
-
-test "repeated and late readings are confirmed, but not added" {
-  with_server(() => {
-    expect send_readings("{midnight + 20} 100 {midnight} 100") == "OK 2 {midnight + 20}"
-    expect send_readings("{midnight + 10} 999") == "OK 0 {midnight + 20}"
-    expect send_readings("{midnight + 20} 100 {midnight + 30} 5") == "OK 1 {midnight + 30}"
-  })
-}
-
-test "a datagram with any bad reading is refused whole" {
-  with_server(() => {
-    for bad in ["{midnight}", "{midnight} 1.5", "noon 5", "{midnight} 99999999999999999999"] {
-      expect send_readings("{midnight} 1 {bad}") == "ERR syntax"
-    }
-
-    expect send_readings("") == "ERR syntax"
-    expect send_readings("{midnight} 1 {midnight + 1} -1") == "ERR range"
-    expect send_readings("{midnight} 100001") == "ERR range"
-    expect send_readings("12 100") == "ERR clock"
-    expect send_readings("{midnight + 34 * 3600} 100") == "ERR clock"
-    expect send_readings("{midnight} 100000") == "OK 1 {midnight}"
-  })
-}
-
-test "a reading may be five minutes ahead of the clock, and no more" {
-  with_server(() => {
-    expect send_readings("{checkpoint().at / 1000 + 302} 100") == "ERR clock"
-    limit = checkpoint().at / 1000 + 300
-    expect send_readings("{limit} 100") == "OK 1 {limit}"
-  })
-}
-
-test "a datagram that's too long gets no reply, and none of it is added" {
-  with_server(() => {
-    datagram = "{monitor_token} {midnight} 100"
-    expect send("monitor", datagram.pad_end(8192)) == ""  // The newline makes it 8,193 bytes.
-    expect send("monitor", datagram.pad_end(8191)) == "OK 1 {midnight}"
-  })
-}
-
-test "a datagram without the monitor's token gets no reply, and adds nothing" {
-  with_server(() => {
-    for token in ["", "monitor", "{monitor_token}x"] {
-      expect send("monitor", "{token} {midnight} 100") == ""
-    }
-
-    expect send_readings("{midnight} 100") == "OK 1 {midnight}"
-  })
-}
-
-test "a reading is confirmed only once it's on disk" {
-  with_server(() => {
-    set_disk_fault(:full)
-    for _ in 0..2 { expect send_readings("{midnight} 100") == "ERR down" }
-    set_disk_fault(:ok)
-    expect send_readings("{midnight} 100") == "OK 1 {midnight}"
-
-    power_loss()
-    start([])
-    expect send_readings("{midnight} 100") == "OK 0 {midnight}"
-  })
-}
-
-test "a day begins at the house's midnight, and is shorter when the clocks go forward" {
-  with_server_in("America/New_York", () => {
-    local_midnight = midnight + 5 * 3600
-    _ = send_readings("{local_midnight - 40} 900 {local_midnight + 80} 0")
-    expect ask("DAY 2027-02-27")[..2]
-      == ["day 2027-02-27 measured 40s of 86400s", "total 10Wh 36000J"]
-    expect ask("DAY 2027-02-28")[..2]
-      == ["day 2027-02-28 measured 80s of 86400s", "total 20Wh 72000J"]
-    expect ask("DAY")[0] == "day 2027-03-01 measured 0s of 86400s"
-    expect ask("DAY 2026-03-08")[0] == "day 2026-03-08 measured 0s of 82800s"
-    expect ask("DAY 9999-12-31")[0] == "day 9999-12-31 measured 0s of 86400s"
-    for date in ["0000-01-01", "9999-12-31"] { expect ask("DAY {date}")[1] == "total 0Wh 0J" }
-  })
-}
-
-test "a day has the energy of all its hours, and no others, when the clocks change" {
-  (date, begins, hours) = each(("2026-03-29", 1_774_742_400, 23), ("2026-10-25", 1_792_882_800, 25))
-  with_server_in("Europe/London", () => {
-    // A heater runs in the day's last hour, and another in the next day's first.
-    _ = send_levels(begins - 3600, [
-      (60 * hours + 15, 1000),
-      (30, 3000),
-      (30, 1000),
-      (30, 1500),
-      (15, 1000),
-    ])
-    expect ask("DAY {date}") == [
-      "day {date} measured {3600 * hours}s of {3600 * hours}s",
-      "total {hours + 1}000Wh {(hours + 1) * 3_600_000}J",
-      "appliance 1000Wh 3600000J #1",
-      "background {hours}000Wh {hours * 3_600_000}J 1000W",
-      "unexplained 0Wh 0J",
-    ]
-    expect ask("RUNS {date}") == ["run {date}T23:15:00+0{(25 - hours) / 2}:00 1800s 2000W #1"]
-  })
-}
-
-test "nothing is answered without a reader's token" {
-  with_server(() => {
-    for i, first in ["DAY", "AUTH", "AUTH family", "AUTH {monitor_token}"] {
-      reply = write_bytes("stranger-{i}", "{first}\nDAY\n", 1s)
-      expect reply.bytes() == "ERR auth\n" and reply.is_closed()
-    }
-
-    expect send("monitor", "family-0123456789 {midnight} 100") == ""
-  })
-}
-
-test "a bad argument is rejected, and an unknown or overlong line closes the connection" {
-  with_server(() => {
-    expect send("family", "DAY 2027-02-30") == "ERR syntax"
-    reply = write_bytes("family", "HELLO\nDAY\n", 1s)
-    expect reply.bytes() == "ERR unknown\n" and reply.is_closed()
-
-    sign_in("family")
-    expect send("family", "DAY {"9".repeat(600)}") == "ERR long"
-  })
-}
-
-test "a shutdown doesn't wait for an idle reader or for the monitor" {
-  with_server(() => {
-    since = checkpoint()
-    send_sigterm()
-    expect since.exit_codes() == [0] and checkpoint().at - since.at < 1000
-  })
-}
-
-test "a shutdown doesn't wait for a client that hasn't signed in" {
-  with_server(() => {
-    _ = write_bytes("stranger", "", 1s)
-    since = checkpoint()
-    send_sigterm()
-    expect since.exit_codes() == [0] and checkpoint().at - since.at < 1000
-  })
-}
-
-test "a connection is closed after five idle minutes" {
-  with_server(() => {
-    wait(295s)
-    expect not write_bytes("family", "", 1s).is_closed()
-    wait(10s)
-    expect write_bytes("family", "", 1s).is_closed()
-  })
-}
-
-test "datagrams that arrive during a slow save are saved and answered in order" {
-  with_server(() => {
-    set_disk_fault(:slow(2s))
-    for i in 0..3 {
-      _ = write_bytes("monitor", "{monitor_token} {midnight + i} 100", 1ms)
-    }
-
-    replies =
-      write_bytes_until("monitor", "", 30s, reply => reply.bytes().count(c => c == '\n') == 3)
-    expect replies.bytes() == "OK 1 {midnight}\nOK 1 {midnight + 1}\nOK 1 {midnight + 2}\n"
-  })
-}
-
-test "whatever fails, a confirmed reading is kept, and one that's sent again counts once" {
-  with_server(() => {
-    _ = send_readings("{midnight} 360")
-    reply = simulate(() => send_readings("{midnight + 10} 720 {midnight + 20} 0"))
-    close("family")
-    sign_in("family")
-    if reply.starts_with("OK") { expect ask("DAY 2027-02-28")[1] == "total 3Wh 10800J" }
-
-    // A datagram that the network repeated has left another reply.
-    while not write_bytes("monitor", "", 1s).bytes().is_empty() {}
-    expect send_readings("{midnight + 10} 720 {midnight + 20} 0").starts_with("OK")
-    expect ask("DAY 2027-02-28")[1] == "total 3Wh 10800J"
-  })
 }
 
 test "similar runs are grouped, and one that fits two groups equally well is unassigned" {
@@ -285,7 +109,7 @@ test "a run carries on through a restart, but not through the monitor's silence"
   })
 }
 
-const two_loads: List<(Int, Int)> = [(1, 0), (3, 1000), (1, 0), (2, 1100), (1, 0)]
+pub const two_loads: List<(Int, Int)> = [(1, 0), (3, 1000), (1, 0), (2, 1100), (1, 0)]
 
 fn names() -> List<Text> {
   ask("GROUPS").map(line => line.words().list()[7..].join(" "))
@@ -301,27 +125,6 @@ test "the family names groups, and a guest can only read" {
     for request in ["NAME 1 mine", "UNNAME 1"] { expect send("guest", request) == "ERR denied" }
     expect send("guest", "GROUPS").ends_with("iron")
     expect ask("UNNAME 2") == [] and names() == ["électric kettle", "#2"]
-  })
-}
-
-test "a stranger is sent the same whatever is saved, and changes nothing" {
-  has_readings = each(false, true)
-  with_server(() => {
-    if has_readings { _ = send_levels(midnight, two_loads) }
-    if has_readings { expect ask("TARIFF 2027-01-01 1 00:00 1") == [] }
-    requests = "NOW\nGROUPS\nDAY 2027-02-28\nRUNS 2027-02-28\nNAME 1 mine\nNAME 9 mine\n"
-      + "BILL 2027-02-28 2027-02-28\nTARIFFS\nTARIFF 2027-01-02 1 00:00 1\nUNTARIFF 2027-01-01\n"
-    before = [ask("NOW"), ask("GROUPS"), ask("TARIFFS")]
-    for i, first in ["", "\n", "AUTH family-012345678\n", "AUTH family-0123456789 x\n"] {
-      reply = write_bytes("stranger-{i}", "{first}{requests}", 1s)
-      expect reply.bytes() == "ERR auth\n" and reply.is_closed()
-    }
-
-    for rest in ["", "nonsense", "{midnight} 1", "{midnight + 9000} 1", "{midnight} -1"] {
-      expect send("monitor", "monitor-012345678 {rest}") == ""
-    }
-
-    expect [ask("NOW"), ask("GROUPS"), ask("TARIFFS")] == before
   })
 }
 
@@ -398,38 +201,6 @@ test "a name whose sender has gone is shown once it's saved, and not before" {
   })
 }
 
-test "a day's report splits a run at midnight, and joins groups of one name, with their tie" {
-  with_server(() => {
-    _ = send_levels(midnight - 240, [
-      (1, 60),
-      (6, 1060),
-      (1, 60),
-      (6, 1160),
-      (1, 60),
-      (6, 1110),
-      (1, 60),
-    ])
-    expect ask("DAY 2027-02-27")[1..] == [
-      "total 54Wh 194400J",
-      "appliance 50Wh 180000J #1",
-      "background 4Wh 14400J 60W",
-      "unexplained 0Wh 0J",
-    ]
-    expect ask("DAY 2027-02-28") == [
-      "day 2027-02-28 measured 1060s of 86400s",
-      "total 282Wh 1017600J",
-      "appliance 110Wh 396000J #2",
-      "appliance 50Wh 180000J #1",
-      "background 17Wh 63600J 60W",
-      "unexplained 105Wh 378000J",
-    ]
-
-    expect ask("NAME 1 oven") == [] and ask("NAME 2 oven") == []
-    expect ask("DAY 2027-02-28")[2..4]
-      == ["appliance 265Wh 954000J oven", "background 17Wh 63600J 60W"]
-  })
-}
-
 test "a freezer that doesn't stop becomes overdue, and is known by its larger switch-on" {
   with_server(() => {
     expect ask("NOW") == []
@@ -473,7 +244,7 @@ test "a reading is live for two minutes" {
 }
 
 // Sends a reading each minute, from this minute of 2026-01-01.
-fn send_minutes(from: Int, levels: [(Int, Int)]) {
+pub fn send_minutes(from: Int, levels: [(Int, Int)]) {
   _ = send_levels(new_year + 60 * from, levels, interval: 60)
 }
 
@@ -589,7 +360,7 @@ test "the runs come first on a day with 59 quiet minutes" {
 }
 
 // Sends ten readings at each power, from the start of 2026-01-01.
-fn send_tens(powers: [Int]) { send_minutes(0, powers.map(watts => (10, watts))) }
+pub fn send_tens(powers: [Int]) { send_minutes(0, powers.map(watts => (10, watts))) }
 
 fn last_run() -> Text { ask("RUNS 2026-01-01").last() else "" }
 
@@ -627,7 +398,7 @@ test "a tie is an appliance's only once the groups of both its steps have that n
   })
 }
 
-const night_tariff = "TARIFF 2026-01-01 0.5 00:30 0.075 04:30 0.30"
+pub const night_tariff = "TARIFF 2026-01-01 0.5 00:30 0.075 04:30 0.30"
 
 test "a tariff replaces any of its date, survives a restart, and can be removed once" {
   with_server(() => {
