@@ -1,8 +1,6 @@
 // The helpers that the tests in scenes/ share. They run the real main on a simulated network, disk
 // and clock. The clock starts on 2027-03-01, at 09:00 UTC.
-import server/scenarios {
-  checkpoint, close, power_loss, set_disk_fault, start, udp_connect_to, wait, write_bytes,
-}
+import server/scenarios { close, power_loss, set_disk_fault, start, udp_connect_to, write_bytes }
 
 with scenarios
 
@@ -74,329 +72,15 @@ pub fn send_levels(from: Int, levels: [(Int, Int)], interval: Int = 20) -> Int {
   at
 }
 
-test "similar runs are grouped, and one that fits two groups equally well is unassigned" {
-  with_server(() => {
-    _ = send_levels(midnight, [
-      (1, 0),
-      (3, 1000),
-      (1, 0),
-      (2, 1100),
-      (1, 0),
-      (1, 1050),
-      (1, 0),
-      (3, 1010),
-      (1, 0),
-    ])
-    expect ask("GROUPS")
-      == ["group 1 1005W runs 2 usually 180s #1", "group 2 1100W runs 1 usually 120s #2"]
-    expect ask("RUNS 2027-02-28") == [
-      "run 2027-02-28T00:01:00+00:00 180s 1000W #1",
-      "run 2027-02-28T00:05:00+00:00 120s 1100W #2",
-      "run 2027-02-28T00:08:00+00:00 60s 1050W ?",
-      "run 2027-02-28T00:10:00+00:00 180s 1010W #1",
-    ]
-    expect ask("RUNS 2027-02-27") == [] and ask("RUNS") == []
-  })
-}
-
-test "a run carries on through a restart, but not through the monitor's silence" {
-  with_server(() => {
-    var at = send_levels(midnight, [(1, 50), (1, 550)])
-    restart()
-    at = send_levels(at, [(1, 50), (1, 550)])
-    _ = send_levels(at + 600, [(1, 550), (1, 50)])
-    expect ask("RUNS 2027-02-28") == ["run 2027-02-28T00:01:00+00:00 60s 500W #1"]
-  })
-}
-
 pub const two_loads: List<(Int, Int)> = [(1, 0), (3, 1000), (1, 0), (2, 1100), (1, 0)]
-
-fn names() -> List<Text> {
-  ask("GROUPS").map(line => line.words().list()[7..].join(" "))
-}
-
-test "the family names groups, and a guest can only read" {
-  with_server(() => {
-    _ = send_levels(midnight, two_loads)
-    expect ask("NAME 1  Électric   Kettle\r") == [] and ask("NAME #2 iron") == []
-    expect ask("RUNS 2027-02-28")[0].ends_with("1000W électric kettle")
-
-    sign_in("guest")
-    for request in ["NAME 1 mine", "UNNAME 1"] { expect send("guest", request) == "ERR denied" }
-    expect send("guest", "GROUPS").ends_with("iron")
-    expect ask("UNNAME 2") == [] and names() == ["électric kettle", "#2"]
-  })
-}
-
-test "a name has to be printable and unlike a report's own marks, and its group has to exist" {
-  with_server(() => {
-    _ = send_levels(midnight, two_loads)
-    for name in ["", "#2", "?", "a\u{1b}[2J", "a\u{2028}b", "x".repeat(101)] {
-      expect send("family", "NAME 1 {name}") == "ERR syntax"
-    }
-
-    for id in [-1, 0, 3] { expect send("family", "NAME {id} kettle") == "ERR missing" }
-    expect send("family", "UNNAME 1 2") == "ERR syntax" and names() == ["#1", "#2"]
-  })
-}
-
-test "a name is the same whichever kind of space it's typed with" {
-  space = each("\u{a0}", "\u{3000}", " \u{202f}")
-  with_server(() => {
-    _ = send_levels(midnight, two_loads)
-    expect ask("NAME 1 washing machine") == [] and ask("NAME 2 washing{space}machine") == []
-    expect names() == ["washing machine", "washing machine"]
-  })
-}
-
-test "a name can't look empty, or hide a report's mark behind something invisible" {
-  name = each("\u{200b}", "\u{200b}#2", "\u{feff}?")
-  with_server(() => {
-    _ = send_levels(midnight, two_loads)
-    expect send("family", "NAME 1 {name}") == "ERR syntax"
-  })
-}
-
-test "a run between two groups that already have one name is that appliance's" {
-  with_server(() => {
-    at = send_levels(midnight, two_loads)
-    expect ask("NAME 1 oven") == [] and ask("NAME 2 Oven") == []
-    _ = send_levels(at, [(1, 1050), (1, 0)])
-    expect ask("RUNS 2027-02-28")[2].ends_with("1050W oven")
-  })
-}
-
-test "a name and a run that reach one group at the same time are both kept" {
-  with_server(() => {
-    at = send_levels(midnight, two_loads)
-    _ = simulate(
-      only: [],
-      () => tasks.all(() => ask("NAME 1 kettle"), () => send_levels(at, two_loads)),
-    )
-    expect ask("GROUPS")[0] == "group 1 1000W runs 2 usually 180s kettle"
-  })
-}
-
-test "whatever fails, a confirmed name is kept" {
-  with_server(() => {
-    _ = send_levels(midnight, two_loads)
-    reply = simulate(() => send("family", "NAME 1 kettle"))
-    close("family")
-    sign_in("family")
-    found = names()  // An unconfirmed name may still be on its way to the disk, so ask just once.
-    expect found == ["kettle", "#2"] or (reply != "OK 0" and found == ["#1", "#2"])
-  })
-}
-
-test "a name whose sender has gone is shown once it's saved, and not before" {
-  with_server(() => {
-    _ = send_levels(midnight, two_loads)
-    set_disk_fault(:slow(2s))
-    expect write_bytes("family", "NAME 1 kettle\n", 100ms).bytes().is_empty()
-    close("family")
-    sign_in("family")
-    expect names() == ["#1", "#2"]
-    wait(10s)
-    expect names() == ["kettle", "#2"]
-  })
-}
-
-test "a freezer that doesn't stop becomes overdue, and is known by its larger switch-on" {
-  with_server(() => {
-    expect ask("NOW") == []
-    var at = send_levels(midnight, [(1, 50)])
-    for _ in 0..5 {
-      at = send_levels(at, [(2, 170), (2, 160), (6, 150), (10, 50)])
-    }
-
-    expect ask("NAME 1 freezer") == []
-    expect ask("NOW") == ["reading 2027-02-28T01:40:40+00:00 50W stale"]
-
-    at = send_levels(at, [(2, 170), (2, 160), (15, 150), (1, 2150)])
-    _ = send_readings("{at} 2150")
-    expect ask("NOW")[1..] == [
-      "running 2027-02-28T01:41:00+00:00 1200s 120W limit 1200s freezer",
-      "running 2027-02-28T02:00:00+00:00 60s 2000W limit 21600s ?",
-    ]
-    _ = send_readings("{at + 1} 2150")
-    expect ask("NOW")[1] == "overdue 2027-02-28T01:41:00+00:00 1201s 120W limit 1200s freezer"
-
-    _ = send_levels(at + 20, [(1, 50)])
-    expect ask("NOW").size == 1
-  })
-}
-
-test "a load that's on and fits two appliances equally well is neither of them" {
-  with_server(() => {
-    _ = send_levels(midnight, two_loads + [(1, 1050)])
-    expect ask("NOW")[1] == "running 2027-02-28T00:08:00+00:00 40s 1050W limit 21600s ?"
-  })
-}
-
-test "a reading is live for two minutes" {
-  with_server(() => {
-    _ = send_readings("{checkpoint().at / 1000} 70")
-    wait(110s)
-    expect ask("NOW")[0].ends_with("70W live")
-    wait(20s)
-    expect ask("NOW")[0].ends_with("70W stale")
-  })
-}
 
 // Sends a reading each minute, from this minute of 2026-01-01.
 pub fn send_minutes(from: Int, levels: [(Int, Int)]) {
   _ = send_levels(new_year + 60 * from, levels, interval: 60)
 }
 
-const forgotten_heater = "overdue 2026-01-01T00:10:00+00:00 25320s 2000W limit 21600s ?"
-
-test "a heater stays in sight when kettles of its power boil, and costs the second one nothing" {
-  with_server(() => {
-    send_minutes(0, [(10, 100), (60, 2100), (3, 4100), (360, 2100)])
-    expect ask("RUNS 2026-01-01") == [] and ask("NOW")[1..] == [forgotten_heater]
-    restart()
-    expect ask("NOW")[1..] == [forgotten_heater]
-
-    kettle = "run 2026-01-01T07:13:00+00:00 180s 2000W #1"
-    send_minutes(433, [(3, 4100), (4, 2100)])
-    expect ask("RUNS 2026-01-01") == [kettle]
-    expect ask("NOW")[1..] == ["overdue 2026-01-01T00:10:00+00:00 25740s 2000W limit 21600s ?"]
-
-    send_minutes(440, [(3, 100)])
-    expect ask("RUNS 2026-01-01") == [kettle] and ask("NOW")[1..] == []
-  })
-}
-
-test "a heater stays in sight through half an hour's silence, which isn't measured" {
-  with_server(() => {
-    send_minutes(0, [(10, 100), (60, 2100)])
-    send_minutes(99, [(334, 2100)])
-    expect ask("NOW")[1..] == [forgotten_heater]
-    expect ask("DAY 2026-01-01")[0] == "day 2026-01-01 measured 24120s of 86400s"
-  })
-}
-
-test "a heater is gone after a longer silence, or if the level afterwards is too low for it" {
-  (resumes, watts) = each((100, 2100), (99, 100))
-  with_server(() => {
-    send_minutes(0, [(10, 100), (60, 2100)])
-    send_minutes(resumes, [(433 - resumes, watts)])
-    expect ask("NOW")[1..] == []
-  })
-}
-
-test "after a silence, a fall ends the load that it fits and makes no run" {
-  with_server(() => {
-    send_minutes(0, [(10, 100), (10, 1100), (10, 1600)])
-    send_minutes(35, [(5, 1600), (3, 1100)])
-    expect ask("RUNS 2026-01-01") == []
-    expect ask("NOW")[1..] == ["running 2026-01-01T00:10:00+00:00 1920s 1000W limit 21600s ?"]
-  })
-}
-
-fn send_oven_and_heater() {
-  send_minutes(0, [(10, 100), (10, 3100)])
-  send_minutes(25, [(5, 3100), (10, 5100)])
-}
-
-test "a heater stays in sight when an oven in doubt goes off beneath it, and makes no run" {
-  with_server(() => {
-    send_oven_and_heater()
-    send_minutes(40, [(420, 2100)])
-    expect ask("NOW")[1..] == ["overdue 2026-01-01T00:30:00+00:00 25740s 2000W limit 21600s ?"]
-    send_minutes(460, [(3, 100)])
-    expect ask("NOW")[1..] == [] and ask("RUNS 2026-01-01") == []
-  })
-}
-
-test "a heater that goes off along with an oven in doubt is gone" {
-  with_server(() => {
-    send_oven_and_heater()
-    send_minutes(40, [(10, 100)])
-    expect ask("NOW")[1..] == []
-  })
-}
-
-// Sends a reading every ten seconds from the start of 2026-01-01. It's 100 W for `before` minutes,
-// then a hob pulses for three hours between two steady minutes, and it's 100 W for `after` minutes.
-fn send_hob(before: Int, after: Int) {
-  var at = send_levels(new_year, [(before, 100), (1, 2100)], interval: 10)
-  for _ in 0..180 * 3 {
-    expect send_readings("{at} 100 {at + 10} 2100").starts_with("OK")
-    at += 20
-  }
-
-  at = send_levels(at, [(1, 2100), (after, 100)], interval: 10)
-  expect send_readings("{at} 100").starts_with("OK")
-}
-
-test "a pulsing hob doesn't take the background's energy" {
-  with_server(() => {
-    send_hob(before: 1080, after: 178)
-    expect ask("RUNS 2026-01-01") == ["run 2026-01-01T18:00:00+00:00 10920s 2000W #1"]
-    expect ask("DAY 2026-01-01")[1..] == [
-      "total 5466Wh 19680000J",
-      "appliance 3066Wh 11040000J #1",
-      "background 2400Wh 8640000J 100W",
-      "unexplained 0Wh 0J",
-    ]
-  })
-}
-
-test "the background comes first on a day with 60 quiet minutes" {
-  with_server(() => {
-    send_hob(before: 30, after: 30)
-    expect ask("DAY 2026-01-01")[2..]
-      == ["appliance 3066Wh 11040000J #1", "background 404Wh 1452000J 100W", "unexplained 0Wh 0J"]
-  })
-}
-
-test "the runs come first on a day with 59 quiet minutes" {
-  with_server(() => {
-    send_hob(before: 30, after: 29)
-    expect ask("DAY 2026-01-01")[2..]
-      == ["appliance 3366Wh 12120000J #1", "background 0Wh 0J 0W", "unexplained 102Wh 366000J"]
-  })
-}
-
 // Sends ten readings at each power, from the start of 2026-01-01.
 pub fn send_tens(powers: [Int]) { send_minutes(0, powers.map(watts => (10, watts))) }
-
-fn last_run() -> Text { ask("RUNS 2026-01-01").last() else "" }
-
-test "a run that fits two groups equally well is an appliance's for as long as both have its name" {
-  with_server(() => {
-    run = "run 2026-01-01T00:50:00+00:00 600s 90W"
-    send_tens([100, 184, 100, 196, 100, 190, 100])
-    expect last_run() == "{run} ?"
-    expect ask("NAME 1 freezer") == [] and last_run() == "{run} ?"
-    expect ask("NAME 2 freezer") == [] and last_run() == "{run} freezer"
-
-    restart()
-    expect last_run() == "{run} freezer"
-    expect ask("DAY 2026-01-01")[2..]
-      == ["appliance 45Wh 162000J freezer", "background 115Wh 414000J 100W", "unexplained 0Wh 0J"]
-    expect ask("GROUPS")
-      == ["group 1 84W runs 1 usually 600s freezer", "group 2 96W runs 1 usually 600s freezer"]
-
-    expect ask("UNNAME 2") == [] and last_run() == "{run} ?"
-    expect ask("DAY 2026-01-01").last() == "unexplained 15Wh 54000J"
-  })
-}
-
-test "a tie is an appliance's only once the groups of both its steps have that name" {
-  last_named = each(1, 2, 3)
-  with_server(() => {
-    run = "run 2026-01-01T01:10:00+00:00 600s 90W"
-    send_tens([100, 184, 100, 196, 100, 212, 100, 204, 114])
-    for id in 1..=3 {
-      if id != last_named { expect ask("NAME {id} freezer") == [] }
-    }
-
-    expect last_run() == "{run} ?"
-    expect ask("NAME {last_named} freezer") == [] and last_run() == "{run} freezer"
-  })
-}
 
 pub const night_tariff = "TARIFF 2026-01-01 0.5 00:30 0.075 04:30 0.30"
 
@@ -797,122 +481,5 @@ test "other is never a hundredth from its exact cost, though the sum of its line
       "appliance 60Wh 216000J 0.00 #2",
       "other 180Wh 648000J 0.01 appliances 3",
     ]
-  })
-}
-
-test "a heater stays on when two smaller loads go off together beneath it" {
-  with_server(() => {
-    send_minutes(0, [(10, 100), (10, 700), (10, 1300), (10, 3300), (440, 2100)])
-    expect ask("NOW").last() == "overdue 2026-01-01T00:30:00+00:00 26940s 2000W limit 21600s ?"
-
-    send_minutes(480, [(961, 100)])
-    expect ask("RUNS 2026-01-01") == ["run 2026-01-01T00:30:00+00:00 27000s 2000W #1"]
-    expect ask("TARIFF 2026-01-01 0 00:00 0.30") == []
-    expect ask("BILL 2026-01-01 2026-01-01") == [
-      "bill 2026-01-01 2026-01-01 measured 86400s of 86400s priced 1 of 1 days",
-      "total 17900Wh 64440000J 5.37",
-      "appliance 15000Wh 54000000J 4.50 #1",
-      "background 2400Wh 8640000J 0.72",
-      "unexplained 500Wh 1800000J 0.15",
-      "standing 0.00",
-    ]
-  })
-}
-
-// A heater drifts up through these levels, a freezer starts, and the heater stops.
-fn send_drifting_heater(levels: [Int; 3]) {
-  send_tens([100, 3100, levels[0], levels[1], levels[2], levels[2] + 100])
-  send_minutes(60, [(420, 200)])
-}
-
-const drifting_heater = "run 2026-01-01T00:10:00+00:00 3000s 3000W #1"
-
-test "a freezer stays on when a heater that has drifted up goes off beneath it" {
-  levels = each([3120, 3140, 3160], [3126, 3152, 3179])
-  with_server(() => {
-    send_drifting_heater(levels)
-    expect ask("NOW")[1..] == ["overdue 2026-01-01T00:50:00+00:00 25740s 100W limit 21600s ?"]
-    send_minutes(480, [(5, 100)])
-    expect ask("RUNS 2026-01-01")
-      == [drifting_heater, "run 2026-01-01T00:50:00+00:00 25800s 100W #2"]
-  })
-}
-
-test "a freezer is taken to have gone off with a heater whose fall could have been both" {
-  with_server(() => {
-    send_drifting_heater([3126, 3152, 3180])
-    expect ask("NOW")[1..] == []
-    send_minutes(480, [(5, 100)])
-    expect ask("RUNS 2026-01-01") == [drifting_heater]
-  })
-}
-
-test "a water heater outlasts a car, during whose charge a days-old heater in doubt went off" {
-  has_kettle = each(false, true)
-  with_server(() => {
-    noon = 2 * 1440 + 720  // This is on the 3rd.
-    send_minutes(0, [(10, 100), (noon - 10, 2100)])
-    if has_kettle { send_minutes(noon, [(3, 4100)]) } else { send_minutes(noon + 2, [(1, 2100)]) }
-    send_minutes(noon + 3, [(57, 2100), (10, 9300), (10, 7300), (40, 10_300), (480, 3100)])
-    expect ask("NOW")[1..] == ["overdue 2026-01-03T13:20:00+00:00 31140s 3000W limit 21600s ?"]
-
-    send_minutes(noon + 600, [(121, 100)])
-    expect ask("RUNS 2026-01-03") == [
-      "run 2026-01-03T13:00:00+00:00 3600s 7200W #1",
-      "run 2026-01-03T13:20:00+00:00 31200s 3000W #2",
-    ]
-    expect ask("DAY 2026-01-03")[2] == "appliance 26000Wh 93600000J #2"
-  })
-}
-
-test "a car that has no run doesn't make the background more than the house mostly drew" {
-  with_server(() => {
-    send_minutes(23 * 60, [(10, 100), (1370, 1100), (30, 8300), (150, 7300)])
-    send_minutes(49 * 60 + 2, [(58, 7300), (61, 100)])
-    expect ask("DAY 2026-01-02")[1..] == [
-      "total 39300Wh 141480000J",
-      "appliance 22500Wh 81000000J #1",
-      "background 2400Wh 8640000J 100W",
-      "unexplained 14400Wh 51840000J",
-    ]
-    expect ask("TARIFF 2026-01-01 0 00:00 0.30") == []
-    expect ask("BILL 2026-01-02 2026-01-02")[1..5] == [
-      "total 39300Wh 141480000J 11.79",
-      "appliance 22500Wh 81000000J 6.75 #1",
-      "background 2400Wh 8640000J 0.72",
-      "unexplained 14400Wh 51840000J 4.32",
-    ]
-  })
-}
-
-test "the runs come first once the quiet minutes are 30 W above the whole day" {
-  (extra, heater, background, unexplained) = each(
-    (29, " 1800000J #1", " 95248800J 1129W", " 0J"),
-    (30, " 81000000J #1", " 8640000J 100W", " 7416000J"),
-  )
-  with_server(() => {
-    send_minutes(23 * 60, [(10, 100), (1370, 1100), (30, 2100 + extra), (91, 1100 + extra)])
-    lines = ask("DAY 2026-01-02")
-    expect lines.size == 5 and lines[2].ends_with(heater)
-    expect lines[3].ends_with(background) and lines[4].ends_with(unexplained)
-  })
-}
-
-test "giving two groups one name by mistake can be undone, though a run ended meanwhile" {
-  with_server(() => {
-    run = "run 2026-01-01T00:50:00+00:00 600s 90W"
-    send_tens([100, 184, 100, 196, 100])
-    expect ask("NAME 1 freezer") == [] and ask("NAME 2 freezer") == []
-    send_minutes(50, [(10, 190)])
-    expect ask("NOW")[1..] == ["running 2026-01-01T00:50:00+00:00 540s 90W limit 21600s freezer"]
-
-    send_minutes(60, [(10, 100)])
-    expect last_run() == "{run} freezer"
-    expect ask("GROUPS")
-      == ["group 1 84W runs 1 usually 600s freezer", "group 2 96W runs 1 usually 600s freezer"]
-
-    expect ask("NAME 2 fridge") == [] and last_run() == "{run} ?"
-    restart()
-    expect last_run() == "{run} ?" and ask("DAY 2026-01-01").last() == "unexplained 15Wh 54000J"
   })
 }

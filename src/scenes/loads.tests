@@ -1,0 +1,96 @@
+// What NOW says of the loads that are on, and when a waiting load leaves it.
+import server/scenarios { checkpoint, wait }
+import ../main {
+  ask, midnight, send_levels, send_minutes, send_readings, send_tens, two_loads, with_server,
+}
+
+with scenarios
+
+// A heater drifts up through these levels, a freezer starts, and the heater stops.
+fn send_drifting_heater(levels: [Int; 3]) {
+  send_tens([100, 3100, levels[0], levels[1], levels[2], levels[2] + 100])
+  send_minutes(60, [(420, 200)])
+}
+
+const drifting_heater = "run 2026-01-01T00:10:00+00:00 3000s 3000W #1"
+
+test "a reading is live for two minutes" {
+  with_server(() => {
+    _ = send_readings("{checkpoint().at / 1000} 70")
+    wait(110s)
+    expect ask("NOW")[0].ends_with("70W live")
+    wait(20s)
+    expect ask("NOW")[0].ends_with("70W stale")
+  })
+}
+
+test "a freezer that doesn't stop becomes overdue, and is known by its larger switch-on" {
+  with_server(() => {
+    expect ask("NOW") == []
+    var at = send_levels(midnight, [(1, 50)])
+    for _ in 0..5 {
+      at = send_levels(at, [(2, 170), (2, 160), (6, 150), (10, 50)])
+    }
+
+    expect ask("NAME 1 freezer") == []
+    expect ask("NOW") == ["reading 2027-02-28T01:40:40+00:00 50W stale"]
+
+    at = send_levels(at, [(2, 170), (2, 160), (15, 150), (1, 2150)])
+    _ = send_readings("{at} 2150")
+    expect ask("NOW")[1..] == [
+      "running 2027-02-28T01:41:00+00:00 1200s 120W limit 1200s freezer",
+      "running 2027-02-28T02:00:00+00:00 60s 2000W limit 21600s ?",
+    ]
+    _ = send_readings("{at + 1} 2150")
+    expect ask("NOW")[1] == "overdue 2027-02-28T01:41:00+00:00 1201s 120W limit 1200s freezer"
+
+    _ = send_levels(at + 20, [(1, 50)])
+    expect ask("NOW").size == 1
+  })
+}
+
+test "a load that's on and fits two appliances equally well is neither of them" {
+  with_server(() => {
+    _ = send_levels(midnight, two_loads + [(1, 1050)])
+    expect ask("NOW")[1] == "running 2027-02-28T00:08:00+00:00 40s 1050W limit 21600s ?"
+  })
+}
+
+test "a heater stays on when two smaller loads go off together beneath it" {
+  with_server(() => {
+    send_minutes(0, [(10, 100), (10, 700), (10, 1300), (10, 3300), (440, 2100)])
+    expect ask("NOW").last() == "overdue 2026-01-01T00:30:00+00:00 26940s 2000W limit 21600s ?"
+
+    send_minutes(480, [(961, 100)])
+    expect ask("RUNS 2026-01-01") == ["run 2026-01-01T00:30:00+00:00 27000s 2000W #1"]
+    expect ask("TARIFF 2026-01-01 0 00:00 0.30") == []
+    expect ask("BILL 2026-01-01 2026-01-01") == [
+      "bill 2026-01-01 2026-01-01 measured 86400s of 86400s priced 1 of 1 days",
+      "total 17900Wh 64440000J 5.37",
+      "appliance 15000Wh 54000000J 4.50 #1",
+      "background 2400Wh 8640000J 0.72",
+      "unexplained 500Wh 1800000J 0.15",
+      "standing 0.00",
+    ]
+  })
+}
+
+test "a freezer stays on when a heater that has drifted up goes off beneath it" {
+  levels = each([3120, 3140, 3160], [3126, 3152, 3179])
+  with_server(() => {
+    send_drifting_heater(levels)
+    expect ask("NOW")[1..] == ["overdue 2026-01-01T00:50:00+00:00 25740s 100W limit 21600s ?"]
+    send_minutes(480, [(5, 100)])
+    expect ask("RUNS 2026-01-01")
+      == [drifting_heater, "run 2026-01-01T00:50:00+00:00 25800s 100W #2"]
+  })
+}
+
+test "a freezer is taken to have gone off with a heater whose fall could have been both" {
+  with_server(() => {
+    send_drifting_heater([3126, 3152, 3180])
+    expect ask("NOW")[1..] == []
+    send_minutes(480, [(5, 100)])
+    expect ask("RUNS 2026-01-01") == [drifting_heater]
+  })
+}
