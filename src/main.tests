@@ -5,8 +5,7 @@ import server/scenarios { close, power_loss, start, udp_connect_to, write_bytes 
 with scenarios
 
 pub const monitor_token = "monitor-0123456789"
-pub const midnight = 1_803_772_800  // 2027-02-28, in UTC
-pub const new_year = 1_767_225_600  // 2026-01-01, in UTC
+pub const midnight = 1_767_225_600  // 2026-01-01, in UTC
 
 pub fn with_server_in(zone_name: Str, scenario: fn()) {
   monitor = "MONITOR_TOKEN={monitor_token}"
@@ -76,7 +75,7 @@ pub const two_loads: List<(Int, Int)> = [(1, 0), (3, 1000), (1, 0), (2, 1100), (
 
 // Sends a reading each minute, from this minute of 2026-01-01.
 pub fn send_minutes(from: Int, levels: [(Int, Int)]) {
-  _ = send_levels(new_year + 60 * from, levels, interval: 60)
+  _ = send_levels(midnight + 60 * from, levels, interval: 60)
 }
 
 // Sends ten readings at each power, from the start of 2026-01-01.

@@ -1,13 +1,13 @@
 // How a day's background is found, and when it comes before the runs.
 import server/scenarios
-import ../main { ask, new_year, send_levels, send_minutes, send_readings, with_server }
+import ../main { ask, midnight, send_levels, send_minutes, send_readings, with_server }
 
 with scenarios
 
 // Sends a reading every ten seconds from the start of 2026-01-01. It's 100 W for `before` minutes,
 // then a hob pulses for three hours between two steady minutes, and it's 100 W for `after` minutes.
 fn send_hob(before: Int, after: Int) {
-  var at = send_levels(new_year, [(before, 100), (1, 2100)], interval: 10)
+  var at = send_levels(midnight, [(before, 100), (1, 2100)], interval: 10)
   for _ in 0..180 * 3 {
     expect send_readings("{at} 100 {at + 10} 2100").starts_with("OK")
     at += 20

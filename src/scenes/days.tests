@@ -1,5 +1,5 @@
 // Where a day begins and ends, and which runs and energy it has.
-import server/scenarios
+import server/scenarios { checkpoint }
 import ../main { ask, midnight, send_levels, send_readings, with_server, with_server_in }
 
 with scenarios
@@ -8,10 +8,10 @@ test "a day begins at the house's midnight, and is shorter when the clocks go fo
   with_server_in("America/New_York", () => {
     local_midnight = midnight + 5 * 3600
     _ = send_readings("{local_midnight - 40} 900 {local_midnight + 80} 0")
-    expect ask("DAY 2027-02-27")[..2]
-      == ["day 2027-02-27 measured 40s of 86400s", "total 10Wh 36000J"]
-    expect ask("DAY 2027-02-28")[..2]
-      == ["day 2027-02-28 measured 80s of 86400s", "total 20Wh 72000J"]
+    expect ask("DAY 2025-12-31")[..2]
+      == ["day 2025-12-31 measured 40s of 86400s", "total 10Wh 36000J"]
+    expect ask("DAY 2026-01-01")[..2]
+      == ["day 2026-01-01 measured 80s of 86400s", "total 20Wh 72000J"]
     expect ask("DAY")[0] == "day 2027-03-01 measured 0s of 86400s"
     expect ask("DAY 2026-03-08")[0] == "day 2026-03-08 measured 0s of 82800s"
     expect ask("DAY 9999-12-31")[0] == "day 9999-12-31 measured 0s of 86400s"
@@ -52,14 +52,14 @@ test "a day's report splits a run at midnight, and joins groups of one name, wit
       (6, 1110),
       (1, 60),
     ])
-    expect ask("DAY 2027-02-27")[1..] == [
+    expect ask("DAY 2025-12-31")[1..] == [
       "total 54Wh 194400J",
       "appliance 50Wh 180000J #1",
       "background 4Wh 14400J 60W",
       "unexplained 0Wh 0J",
     ]
-    expect ask("DAY 2027-02-28") == [
-      "day 2027-02-28 measured 1060s of 86400s",
+    expect ask("DAY 2026-01-01") == [
+      "day 2026-01-01 measured 1060s of 86400s",
       "total 282Wh 1017600J",
       "appliance 110Wh 396000J #2",
       "appliance 50Wh 180000J #1",
@@ -68,7 +68,17 @@ test "a day's report splits a run at midnight, and joins groups of one name, wit
     ]
 
     expect ask("NAME 1 oven") == [] and ask("NAME 2 oven") == []
-    expect ask("DAY 2027-02-28")[2..4]
+    expect ask("DAY 2026-01-01")[2..4]
       == ["appliance 265Wh 954000J oven", "background 17Wh 63600J 60W"]
+  })
+}
+
+test "RUNS is about the clock's day by default" {
+  with_server(() => {
+    today = checkpoint().at / 1000 / 86_400 * 86_400
+    _ = send_levels(today - 300, [(1, 0), (3, 1000), (1, 0)])
+    expect ask("RUNS") == []
+    _ = send_levels(today, [(2, 1100), (1, 0)])
+    expect ask("RUNS") == ["run 2027-03-01T00:00:00+00:00 120s 1100W #2"]
   })
 }

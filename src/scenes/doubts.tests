@@ -17,7 +17,7 @@ test "a run carries on through a restart, but not through the monitor's silence"
     restart()
     at = send_levels(at, [(1, 50), (1, 550)])
     _ = send_levels(at + 600, [(1, 550), (1, 50)])
-    expect ask("RUNS 2027-02-28") == ["run 2027-02-28T00:01:00+00:00 60s 500W #1"]
+    expect ask("RUNS 2026-01-01") == ["run 2026-01-01T00:01:00+00:00 60s 500W #1"]
   })
 }
 

@@ -29,13 +29,13 @@ test "similar runs are grouped, and one that fits two groups equally well is una
     ])
     expect ask("GROUPS")
       == ["group 1 1005W runs 2 usually 180s #1", "group 2 1100W runs 1 usually 120s #2"]
-    expect ask("RUNS 2027-02-28") == [
-      "run 2027-02-28T00:01:00+00:00 180s 1000W #1",
-      "run 2027-02-28T00:05:00+00:00 120s 1100W #2",
-      "run 2027-02-28T00:08:00+00:00 60s 1050W ?",
-      "run 2027-02-28T00:10:00+00:00 180s 1010W #1",
+    expect ask("RUNS 2026-01-01") == [
+      "run 2026-01-01T00:01:00+00:00 180s 1000W #1",
+      "run 2026-01-01T00:05:00+00:00 120s 1100W #2",
+      "run 2026-01-01T00:08:00+00:00 60s 1050W ?",
+      "run 2026-01-01T00:10:00+00:00 180s 1010W #1",
     ]
-    expect ask("RUNS 2027-02-27") == [] and ask("RUNS") == []
+    expect ask("RUNS 2025-12-31") == [] and ask("RUNS") == []
   })
 }
 
@@ -43,7 +43,7 @@ test "the family names groups, and a guest can only read" {
   with_server(() => {
     _ = send_levels(midnight, two_loads)
     expect ask("NAME 1  Électric   Kettle\r") == [] and ask("NAME #2 iron") == []
-    expect ask("RUNS 2027-02-28")[0].ends_with("1000W électric kettle")
+    expect ask("RUNS 2026-01-01")[0].ends_with("1000W électric kettle")
 
     sign_in("guest")
     for request in ["NAME 1 mine", "UNNAME 1"] { expect send("guest", request) == "ERR denied" }
@@ -121,7 +121,7 @@ test "a run between two groups that already have one name is that appliance's" {
     at = send_levels(midnight, two_loads)
     expect ask("NAME 1 oven") == [] and ask("NAME 2 Oven") == []
     _ = send_levels(at, [(1, 1050), (1, 0)])
-    expect ask("RUNS 2027-02-28")[2].ends_with("1050W oven")
+    expect ask("RUNS 2026-01-01")[2].ends_with("1050W oven")
   })
 }
 

@@ -33,16 +33,16 @@ test "a freezer that doesn't stop becomes overdue, and is known by its larger sw
     }
 
     expect ask("NAME 1 freezer") == []
-    expect ask("NOW") == ["reading 2027-02-28T01:40:40+00:00 50W stale"]
+    expect ask("NOW") == ["reading 2026-01-01T01:40:40+00:00 50W stale"]
 
     at = send_levels(at, [(2, 170), (2, 160), (15, 150), (1, 2150)])
     _ = send_readings("{at} 2150")
     expect ask("NOW")[1..] == [
-      "running 2027-02-28T01:41:00+00:00 1200s 120W limit 1200s freezer",
-      "running 2027-02-28T02:00:00+00:00 60s 2000W limit 21600s ?",
+      "running 2026-01-01T01:41:00+00:00 1200s 120W limit 1200s freezer",
+      "running 2026-01-01T02:00:00+00:00 60s 2000W limit 21600s ?",
     ]
     _ = send_readings("{at + 1} 2150")
-    expect ask("NOW")[1] == "overdue 2027-02-28T01:41:00+00:00 1201s 120W limit 1200s freezer"
+    expect ask("NOW")[1] == "overdue 2026-01-01T01:41:00+00:00 1201s 120W limit 1200s freezer"
 
     _ = send_levels(at + 20, [(1, 50)])
     expect ask("NOW").size == 1
@@ -52,7 +52,7 @@ test "a freezer that doesn't stop becomes overdue, and is known by its larger sw
 test "a load that's on and fits two appliances equally well is neither of them" {
   with_server(() => {
     _ = send_levels(midnight, two_loads + [(1, 1050)])
-    expect ask("NOW")[1] == "running 2027-02-28T00:08:00+00:00 40s 1050W limit 21600s ?"
+    expect ask("NOW")[1] == "running 2026-01-01T00:08:00+00:00 40s 1050W limit 21600s ?"
   })
 }
 

@@ -24,7 +24,7 @@ test "a datagram with any bad reading is refused whole" {
     expect send_readings("{midnight} 1 {midnight + 1} -1") == "ERR range"
     expect send_readings("{midnight} 100001") == "ERR range"
     expect send_readings("12 100") == "ERR clock"
-    expect send_readings("{midnight + 34 * 3600} 100") == "ERR clock"
+    expect send_readings("{checkpoint().at / 1000 + 3600} 100") == "ERR clock"
     expect send_readings("{midnight} 100000") == "OK 1 {midnight}"
   })
 }
@@ -87,11 +87,11 @@ test "whatever fails, a confirmed reading is kept, and one that's sent again cou
     reply = simulate(() => send_readings("{midnight + 10} 720 {midnight + 20} 0"))
     close("family")
     sign_in("family")
-    if reply.starts_with("OK") { expect ask("DAY 2027-02-28")[1] == "total 3Wh 10800J" }
+    if reply.starts_with("OK") { expect ask("DAY 2026-01-01")[1] == "total 3Wh 10800J" }
 
     // A datagram that the network repeated has left another reply.
     while not write_bytes("monitor", "", 1s).bytes().is_empty() {}
     expect send_readings("{midnight + 10} 720 {midnight + 20} 0").starts_with("OK")
-    expect ask("DAY 2027-02-28")[1] == "total 3Wh 10800J"
+    expect ask("DAY 2026-01-01")[1] == "total 3Wh 10800J"
   })
 }

@@ -19,9 +19,9 @@ test "a stranger is sent the same whatever is saved, and changes nothing" {
   has_readings = each(false, true)
   with_server(() => {
     if has_readings { _ = send_levels(midnight, two_loads) }
-    if has_readings { expect ask("TARIFF 2027-01-01 1 00:00 1") == [] }
-    requests = "NOW\nGROUPS\nDAY 2027-02-28\nRUNS 2027-02-28\nNAME 1 mine\nNAME 9 mine\n"
-      + "BILL 2027-02-28 2027-02-28\nTARIFFS\nTARIFF 2027-01-02 1 00:00 1\nUNTARIFF 2027-01-01\n"
+    if has_readings { expect ask("TARIFF 2026-01-01 1 00:00 1") == [] }
+    requests = "NOW\nGROUPS\nDAY 2026-01-01\nRUNS 2026-01-01\nNAME 1 mine\nNAME 9 mine\n"
+      + "BILL 2026-01-01 2026-01-01\nTARIFFS\nTARIFF 2026-01-02 1 00:00 1\nUNTARIFF 2026-01-01\n"
     before = [ask("NOW"), ask("GROUPS"), ask("TARIFFS")]
     for i, first in ["", "\n", "AUTH family-012345678\n", "AUTH family-0123456789 x\n"] {
       reply = write_bytes("stranger-{i}", "{first}{requests}", 1s)
