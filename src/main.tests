@@ -1,5 +1,6 @@
 // The helpers that the tests in scenes/ share. They run the real main on a simulated network, disk
 // and clock. The clock starts on 2027-03-01, at 09:00 UTC.
+import time
 import server/scenarios { close, power_loss, start, udp_connect_to, write_bytes }
 
 with scenarios
@@ -55,6 +56,49 @@ pub fn ask(request: Str) -> List<Text> {
 }
 
 pub fn send_readings(readings: Str) -> Text { send("monitor", "{monitor_token} {readings}") }
+
+// Returns the seconds since 1970 of a time such as "00:10" or "2026-03-29 23:15:40 +01:00". Unless
+// it says otherwise, it's on 2026-01-01 and in UTC.
+pub fn at(text: Str) -> Int {
+  (date, clock, offset) = match text.words().list() {
+    [clock] => ("2026-01-01", clock, "Z")
+    [date, clock] => (date, clock, "Z")
+    [date, clock, offset] => (date, clock, offset)
+    else => panic("a time has one to three words")
+  }
+
+  seconds = if clock.size == 5 { ":00" } else { "" }
+  time.parse("{date}T{clock}{seconds}{offset}")?.seconds() else panic("a test's times are valid")
+}
+
+// Sends a reading every `interval` seconds, with the power that `watts_at` gives for its time.
+pub fn send_series(from: Str, through: Str, interval: Int, watts_at: fn(Int) -> Int) {
+  var readings = List<Text>()
+  for now in at(from)..=at(through) by interval { readings.push("{now} {watts_at(now)}") }
+  expect not readings.is_empty()
+  for batch in readings.chunks(400) { expect send_readings(batch.join(" ")).starts_with("OK") }
+}
+
+// Sends each level's watts from its time until the next one's. The last reading is at `through`.
+pub fn send_power(levels: [(Text, Int)], through: Str, interval: Int = 60) {
+  starts = levels.map(level => at(level.0))
+  expect (starts + [at(through)]).is_sorted()
+  send_series(
+    levels[0].0,
+    through,
+    interval,
+    now => levels[starts.count(each => each <= now) - 1].1,
+  )
+}
+
+// Makes two groups, of 1,000 W and 1,100 W. The next reading is due at 00:08.
+pub fn send_two_loads() {
+  send_power(
+    [("00:00", 0), ("00:01", 1000), ("00:04", 0), ("00:05", 1100), ("00:07", 0)],
+    through: "00:07:40",
+    interval: 20,
+  )
+}
 
 // Sends a reading every `interval` seconds from `from`, for each level's number of minutes and
 // watts. Returns the time at which the next reading is due.

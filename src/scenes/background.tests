@@ -1,25 +1,22 @@
 // How a day's background is found, and when it comes before the runs.
 import server/scenarios
-import ../main { ask, midnight, send_levels, send_minutes, send_readings, with_server }
+import ../main { ask, at, send_power, send_series, with_server }
 
 with scenarios
 
-// Sends a reading every ten seconds from the start of 2026-01-01. It's 100 W for `before` minutes,
-// then a hob pulses for three hours between two steady minutes, and it's 100 W for `after` minutes.
-fn send_hob(before: Int, after: Int) {
-  var at = send_levels(midnight, [(before, 100), (1, 2100)], interval: 10)
-  for _ in 0..180 * 3 {
-    expect send_readings("{at} 100 {at + 10} 2100").starts_with("OK")
-    at += 20
-  }
-
-  at = send_levels(at, [(1, 2100), (after, 100)], interval: 10)
-  expect send_readings("{at} 100").starts_with("OK")
+// Sends a reading every ten seconds from 00:00. It's 100 W but for a hob, which is steady for its
+// first and last minutes, and pulses in between.
+fn send_hob(on: Str, off: Str, through: Str) {
+  (start, end) = (at(on), at(off))
+  send_series("00:00", through, 10, now => {
+    is_paused = start + 60 <= now < end - 60 and now % 20 == 0
+    if start <= now < end and not is_paused { 2100 } else { 100 }
+  })
 }
 
 test "a pulsing hob doesn't take the background's energy" {
   with_server(() => {
-    send_hob(before: 1080, after: 178)
+    send_hob(on: "18:00", off: "21:02", through: "2026-01-02 00:00")
     expect ask("RUNS 2026-01-01") == ["run 2026-01-01T18:00:00+00:00 10920s 2000W #1"]
     expect ask("DAY 2026-01-01")[1..] == [
       "total 5466Wh 19680000J",
@@ -32,7 +29,7 @@ test "a pulsing hob doesn't take the background's energy" {
 
 test "the background comes first on a day with 60 quiet minutes" {
   with_server(() => {
-    send_hob(before: 30, after: 30)
+    send_hob(on: "00:30", off: "03:32", through: "04:02")
     expect ask("DAY 2026-01-01")[2..]
       == ["appliance 3066Wh 11040000J #1", "background 404Wh 1452000J 100W", "unexplained 0Wh 0J"]
   })
@@ -40,7 +37,7 @@ test "the background comes first on a day with 60 quiet minutes" {
 
 test "the runs come first on a day with 59 quiet minutes" {
   with_server(() => {
-    send_hob(before: 30, after: 29)
+    send_hob(on: "00:30", off: "03:32", through: "04:01")
     expect ask("DAY 2026-01-01")[2..]
       == ["appliance 3366Wh 12120000J #1", "background 0Wh 0J 0W", "unexplained 102Wh 366000J"]
   })
@@ -48,8 +45,11 @@ test "the runs come first on a day with 59 quiet minutes" {
 
 test "a car that has no run doesn't make the background more than the house mostly drew" {
   with_server(() => {
-    send_minutes(23 * 60, [(10, 100), (1370, 1100), (30, 8300), (150, 7300)])
-    send_minutes(49 * 60 + 2, [(58, 7300), (61, 100)])
+    send_power(
+      [("23:00", 100), ("23:10", 1100), ("2026-01-02 22:00", 8300), ("2026-01-02 22:30", 7300)],
+      through: "2026-01-03 00:59",
+    )
+    send_power([("2026-01-03 01:02", 7300), ("2026-01-03 02:00", 100)], through: "2026-01-03 03:00")
     expect ask("DAY 2026-01-02")[1..] == [
       "total 39300Wh 141480000J",
       "appliance 22500Wh 81000000J #1",
@@ -72,7 +72,15 @@ test "the runs come first once the quiet minutes are 30 W above the whole day" {
     (30, " 81000000J #1", " 8640000J 100W", " 7416000J"),
   )
   with_server(() => {
-    send_minutes(23 * 60, [(10, 100), (1370, 1100), (30, 2100 + extra), (91, 1100 + extra)])
+    send_power(
+      [
+        ("23:00", 100),
+        ("23:10", 1100),
+        ("2026-01-02 22:00", 2100 + extra),
+        ("2026-01-02 22:30", 1100 + extra),
+      ],
+      through: "2026-01-03 00:00",
+    )
     lines = ask("DAY 2026-01-02")
     expect lines.size == 5 and lines[2].ends_with(heater)
     expect lines[3].ends_with(background) and lines[4].ends_with(unexplained)

@@ -2,7 +2,7 @@
 import tasks
 import server/scenarios { close, set_disk_fault, wait, write_bytes }
 import ../main {
-  ask, midnight, restart, send, send_levels, send_minutes, send_tens, sign_in, two_loads,
+  ask, at, midnight, restart, send, send_levels, send_minutes, send_tens, sign_in, two_loads,
   with_server,
 }
 

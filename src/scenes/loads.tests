@@ -1,7 +1,7 @@
 // What NOW says of the loads that are on, and when a waiting load leaves it.
 import server/scenarios { checkpoint, wait }
 import ../main {
-  ask, midnight, send_levels, send_minutes, send_readings, send_tens, two_loads, with_server,
+  ask, at, send_power, send_readings, send_series, send_tens, send_two_loads, with_server,
 }
 
 with scenarios
@@ -9,7 +9,7 @@ with scenarios
 // A heater drifts up through these levels, a freezer starts, and the heater stops.
 fn send_drifting_heater(levels: [Int; 3]) {
   send_tens([100, 3100, levels[0], levels[1], levels[2], levels[2] + 100])
-  send_minutes(60, [(420, 200)])
+  send_power([("01:00", 200)], through: "07:59")
 }
 
 const drifting_heater = "run 2026-01-01T00:10:00+00:00 3000s 3000W #1"
@@ -27,41 +27,52 @@ test "a reading is live for two minutes" {
 test "a freezer that doesn't stop becomes overdue, and is known by its larger switch-on" {
   with_server(() => {
     expect ask("NOW") == []
-    var at = send_levels(midnight, [(1, 50)])
-    for _ in 0..5 {
-      at = send_levels(at, [(2, 170), (2, 160), (6, 150), (10, 50)])
-    }
+
+    // The freezer runs for ten minutes in every twenty, and draws more at first.
+    send_series("00:00", "01:40:40", 20, now => match now / 60 % 20 {
+      1..=2 => 170
+      3..=4 => 160
+      5..=10 => 150
+      else => 50
+    })
 
     expect ask("NAME 1 freezer") == []
     expect ask("NOW") == ["reading 2026-01-01T01:40:40+00:00 50W stale"]
 
-    at = send_levels(at, [(2, 170), (2, 160), (15, 150), (1, 2150)])
-    _ = send_readings("{at} 2150")
+    send_power(
+      [("01:41", 170), ("01:43", 160), ("01:45", 150), ("02:00", 2150)],
+      through: "02:01",
+      interval: 20,
+    )
     expect ask("NOW")[1..] == [
       "running 2026-01-01T01:41:00+00:00 1200s 120W limit 1200s freezer",
       "running 2026-01-01T02:00:00+00:00 60s 2000W limit 21600s ?",
     ]
-    _ = send_readings("{at + 1} 2150")
+    _ = send_readings("{at("02:01:01")} 2150")
     expect ask("NOW")[1] == "overdue 2026-01-01T01:41:00+00:00 1201s 120W limit 1200s freezer"
 
-    _ = send_levels(at + 20, [(1, 50)])
+    send_power([("02:01:20", 50)], through: "02:02", interval: 20)
     expect ask("NOW").size == 1
   })
 }
 
 test "a load that's on and fits two appliances equally well is neither of them" {
   with_server(() => {
-    _ = send_levels(midnight, two_loads + [(1, 1050)])
+    send_two_loads()
+    send_power([("00:08", 1050)], through: "00:08:40", interval: 20)
     expect ask("NOW")[1] == "running 2026-01-01T00:08:00+00:00 40s 1050W limit 21600s ?"
   })
 }
 
 test "a heater stays on when two smaller loads go off together beneath it" {
   with_server(() => {
-    send_minutes(0, [(10, 100), (10, 700), (10, 1300), (10, 3300), (440, 2100)])
+    send_power(
+      [("00:00", 100), ("00:10", 700), ("00:20", 1300), ("00:30", 3300), ("00:40", 2100)],
+      through: "07:59",
+    )
     expect ask("NOW").last() == "overdue 2026-01-01T00:30:00+00:00 26940s 2000W limit 21600s ?"
 
-    send_minutes(480, [(961, 100)])
+    send_power([("08:00", 100)], through: "2026-01-02 00:00")
     expect ask("RUNS 2026-01-01") == ["run 2026-01-01T00:30:00+00:00 27000s 2000W #1"]
     expect ask("TARIFF 2026-01-01 0 00:00 0.30") == []
     expect ask("BILL 2026-01-01 2026-01-01") == [
@@ -80,7 +91,7 @@ test "a freezer stays on when a heater that has drifted up goes off beneath it" 
   with_server(() => {
     send_drifting_heater(levels)
     expect ask("NOW")[1..] == ["overdue 2026-01-01T00:50:00+00:00 25740s 100W limit 21600s ?"]
-    send_minutes(480, [(5, 100)])
+    send_power([("08:00", 100)], through: "08:04")
     expect ask("RUNS 2026-01-01")
       == [drifting_heater, "run 2026-01-01T00:50:00+00:00 25800s 100W #2"]
   })
@@ -90,7 +101,7 @@ test "a freezer is taken to have gone off with a heater whose fall could have be
   with_server(() => {
     send_drifting_heater([3126, 3152, 3180])
     expect ask("NOW")[1..] == []
-    send_minutes(480, [(5, 100)])
+    send_power([("08:00", 100)], through: "08:04")
     expect ask("RUNS 2026-01-01") == [drifting_heater]
   })
 }
