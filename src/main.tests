@@ -7,6 +7,7 @@ with scenarios
 
 pub const monitor_token = "monitor-0123456789"
 pub const midnight = 1_767_225_600  // 2026-01-01, in UTC
+pub const night_tariff = "TARIFF 2026-01-01 0.5 00:30 0.075 04:30 0.30"
 
 pub fn with_server_in(zone_name: Str, scenario: fn()) {
   monitor = "MONITOR_TOKEN={monitor_token}"
@@ -100,29 +101,8 @@ pub fn send_two_loads() {
   )
 }
 
-// Sends a reading every `interval` seconds from `from`, for each level's number of minutes and
-// watts. Returns the time at which the next reading is due.
-pub fn send_levels(from: Int, levels: [(Int, Int)], interval: Int = 20) -> Int {
-  var at = from, readings = List<Text>()
-  for (minutes, watts) in levels {
-    for _ in 0..minutes * 60 / interval {
-      readings.push("{at} {watts}")
-      at += interval
-    }
-  }
-
-  for batch in readings.chunks(400) { expect send_readings(batch.join(" ")).starts_with("OK") }
-  at
+// Sends a reading each minute: the first power from 00:00, the second from 00:10, and so on.
+pub fn send_tens(powers: [Int]) {
+  readings = List.filled_by(10 * powers.size, i => "{midnight + 60 * i} {powers[i / 10]}")
+  expect send_readings(readings.join(" ")).starts_with("OK")
 }
-
-pub const two_loads: List<(Int, Int)> = [(1, 0), (3, 1000), (1, 0), (2, 1100), (1, 0)]
-
-// Sends a reading each minute, from this minute of 2026-01-01.
-pub fn send_minutes(from: Int, levels: [(Int, Int)]) {
-  _ = send_levels(midnight + 60 * from, levels, interval: 60)
-}
-
-// Sends ten readings at each power, from the start of 2026-01-01.
-pub fn send_tens(powers: [Int]) { send_minutes(0, powers.map(watts => (10, watts))) }
-
-pub const night_tariff = "TARIFF 2026-01-01 0.5 00:30 0.075 04:30 0.30"

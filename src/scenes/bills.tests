@@ -2,14 +2,16 @@
 import tasks
 import server/scenarios
 import ../main {
-  ask, night_tariff, restart, send, send_levels, send_minutes, send_tens, sign_in, with_server,
-  with_server_in,
+  ask, night_tariff, restart, send, send_power, send_tens, sign_in, with_server, with_server_in,
 }
 
 with scenarios
 
 fn send_car_and_heater() {
-  send_minutes(0, [(60, 100), (240, 7300), (780, 100), (420, 3100), (1381, 100)])
+  send_power(
+    [("00:00", 100), ("01:00", 7300), ("05:00", 100), ("18:00", 3100), ("2026-01-02 01:00", 100)],
+    through: "2026-01-03 00:00",
+  )
   expect ask("NAME 1 car") == [] and ask("NAME 2 heater") == [] and ask(night_tariff) == []
 }
 
@@ -94,7 +96,18 @@ test "a bill's hundredths add up, and a tie is billed to the appliance that it's
 
 test "of appliances that cost the same, the one with more joules is first, and then by name" {
   with_server(() => {
-    send_minutes(0, [(3, 0), (4, 1000), (3, 0), (8, 500), (3, 0), (3, 2000), (3, 0)])
+    send_power(
+      [
+        ("00:00", 0),
+        ("00:03", 1000),
+        ("00:07", 0),
+        ("00:10", 500),
+        ("00:18", 0),
+        ("00:21", 2000),
+        ("00:24", 0),
+      ],
+      through: "00:26",
+    )
     for request in ["NAME 1 école", "NAME 2 zoo", "NAME 3 oven"] { expect ask(request) == [] }
     expect ask("BILL 2026-01-01 2026-01-01")[2..5] == [
       "appliance 100Wh 360000J 0.00 oven",
@@ -109,11 +122,13 @@ test "of appliances that cost the same, the one with more joules is first, and t
 }
 
 test "prices follow the house's clock when it changes" {
-  (date, begins, hours, cost) =
-    each(("2026-03-29", 1_774_742_400, 23, "6.70"), ("2026-10-25", 1_792_882_800, 25, "7.10"))
+  (date, begins, ends, hours, cost) = each(
+    ("2026-03-29", "2026-03-29 00:00 +00:00", "2026-03-30 00:00 +01:00", 23, "6.70"),
+    ("2026-10-25", "2026-10-25 00:00 +01:00", "2026-10-26 00:00 +00:00", 25, "7.10"),
+  )
   with_server_in("Europe/London", () => {
     expect ask("TARIFF 2026-01-01 0 00:00 0.1 01:30 0.3") == []
-    _ = send_levels(begins, [(60 * hours + 1, 1000)], interval: 60)
+    send_power([(begins, 1000)], through: ends)
     expect ask("BILL {date} {date}")[..2] == [
       "bill {date} {date} measured {3600 * hours}s of {3600 * hours}s priced 1 of 1 days",
       "total {hours}000Wh {hours * 3_600_000}J {cost}",

@@ -1,12 +1,12 @@
 // Where a day begins and ends, and which runs and energy it has.
-import server/scenarios { checkpoint }
-import ../main { ask, midnight, send_levels, send_readings, with_server, with_server_in }
+import server/scenarios
+import ../main { ask, at, send_power, send_readings, with_server, with_server_in }
 
 with scenarios
 
 test "a day begins at the house's midnight, and is shorter when the clocks go forward" {
   with_server_in("America/New_York", () => {
-    local_midnight = midnight + 5 * 3600
+    local_midnight = at("05:00")
     _ = send_readings("{local_midnight - 40} 900 {local_midnight + 80} 0")
     expect ask("DAY 2025-12-31")[..2]
       == ["day 2025-12-31 measured 40s of 86400s", "total 10Wh 36000J"]
@@ -20,16 +20,23 @@ test "a day begins at the house's midnight, and is shorter when the clocks go fo
 }
 
 test "a day has the energy of all its hours, and no others, when the clocks change" {
-  (date, begins, hours) = each(("2026-03-29", 1_774_742_400, 23), ("2026-10-25", 1_792_882_800, 25))
+  (eve, date, next, offset, hours) = each(
+    ("2026-03-28 23:00 +00:00", "2026-03-29", "2026-03-30", "+01:00", 23),
+    ("2026-10-24 23:00 +01:00", "2026-10-25", "2026-10-26", "+00:00", 25),
+  )
   with_server_in("Europe/London", () => {
     // A heater runs in the day's last hour, and another in the next day's first.
-    _ = send_levels(begins - 3600, [
-      (60 * hours + 15, 1000),
-      (30, 3000),
-      (30, 1000),
-      (30, 1500),
-      (15, 1000),
-    ])
+    send_power(
+      [
+        (eve, 1000),
+        ("{date} 23:15 {offset}", 3000),
+        ("{date} 23:45 {offset}", 1000),
+        ("{next} 00:15 {offset}", 1500),
+        ("{next} 00:45 {offset}", 1000),
+      ],
+      through: "{next} 00:59:40 {offset}",
+      interval: 20,
+    )
     expect ask("DAY {date}") == [
       "day {date} measured {3600 * hours}s of {3600 * hours}s",
       "total {hours + 1}000Wh {(hours + 1) * 3_600_000}J",
@@ -37,21 +44,25 @@ test "a day has the energy of all its hours, and no others, when the clocks chan
       "background {hours}000Wh {hours * 3_600_000}J 1000W",
       "unexplained 0Wh 0J",
     ]
-    expect ask("RUNS {date}") == ["run {date}T23:15:00+0{(25 - hours) / 2}:00 1800s 2000W #1"]
+    expect ask("RUNS {date}") == ["run {date}T23:15:00{offset} 1800s 2000W #1"]
   })
 }
 
 test "a day's report splits a run at midnight, and joins groups of one name, with their tie" {
   with_server(() => {
-    _ = send_levels(midnight - 240, [
-      (1, 60),
-      (6, 1060),
-      (1, 60),
-      (6, 1160),
-      (1, 60),
-      (6, 1110),
-      (1, 60),
-    ])
+    send_power(
+      [
+        ("2025-12-31 23:56", 60),
+        ("2025-12-31 23:57", 1060),
+        ("00:03", 60),
+        ("00:04", 1160),
+        ("00:10", 60),
+        ("00:11", 1110),
+        ("00:17", 60),
+      ],
+      through: "00:17:40",
+      interval: 20,
+    )
     expect ask("DAY 2025-12-31")[1..] == [
       "total 54Wh 194400J",
       "appliance 50Wh 180000J #1",
@@ -75,10 +86,17 @@ test "a day's report splits a run at midnight, and joins groups of one name, wit
 
 test "RUNS is about the clock's day by default" {
   with_server(() => {
-    today = checkpoint().at / 1000 / 86_400 * 86_400
-    _ = send_levels(today - 300, [(1, 0), (3, 1000), (1, 0)])
+    send_power(
+      [("2027-02-28 23:55", 0), ("2027-02-28 23:56", 1000), ("2027-02-28 23:59", 0)],
+      through: "2027-02-28 23:59:40",
+      interval: 20,
+    )
     expect ask("RUNS") == []
-    _ = send_levels(today, [(2, 1100), (1, 0)])
+    send_power(
+      [("2027-03-01 00:00", 1100), ("2027-03-01 00:02", 0)],
+      through: "2027-03-01 00:02:40",
+      interval: 20,
+    )
     expect ask("RUNS") == ["run 2027-03-01T00:00:00+00:00 120s 1100W #2"]
   })
 }

@@ -1,10 +1,7 @@
 // Grouping runs, naming the groups, and whose run a tie is.
 import tasks
 import server/scenarios { close, set_disk_fault, wait, write_bytes }
-import ../main {
-  ask, at, midnight, restart, send, send_levels, send_minutes, send_tens, sign_in, two_loads,
-  with_server,
-}
+import ../main { ask, restart, send, send_power, send_tens, send_two_loads, sign_in, with_server }
 
 with scenarios
 
@@ -16,17 +13,21 @@ fn last_run() -> Text { ask("RUNS 2026-01-01").last() else "" }
 
 test "similar runs are grouped, and one that fits two groups equally well is unassigned" {
   with_server(() => {
-    _ = send_levels(midnight, [
-      (1, 0),
-      (3, 1000),
-      (1, 0),
-      (2, 1100),
-      (1, 0),
-      (1, 1050),
-      (1, 0),
-      (3, 1010),
-      (1, 0),
-    ])
+    send_power(
+      [
+        ("00:00", 0),
+        ("00:01", 1000),
+        ("00:04", 0),
+        ("00:05", 1100),
+        ("00:07", 0),
+        ("00:08", 1050),
+        ("00:09", 0),
+        ("00:10", 1010),
+        ("00:13", 0),
+      ],
+      through: "00:13:40",
+      interval: 20,
+    )
     expect ask("GROUPS")
       == ["group 1 1005W runs 2 usually 180s #1", "group 2 1100W runs 1 usually 120s #2"]
     expect ask("RUNS 2026-01-01") == [
@@ -41,7 +42,7 @@ test "similar runs are grouped, and one that fits two groups equally well is una
 
 test "the family names groups, and a guest can only read" {
   with_server(() => {
-    _ = send_levels(midnight, two_loads)
+    send_two_loads()
     expect ask("NAME 1  Électric   Kettle\r") == [] and ask("NAME #2 iron") == []
     expect ask("RUNS 2026-01-01")[0].ends_with("1000W électric kettle")
 
@@ -54,7 +55,7 @@ test "the family names groups, and a guest can only read" {
 
 test "a name has to be printable and unlike a report's own marks, and its group has to exist" {
   with_server(() => {
-    _ = send_levels(midnight, two_loads)
+    send_two_loads()
     for name in ["", "#2", "?", "a\u{1b}[2J", "a\u{2028}b", "x".repeat(101)] {
       expect send("family", "NAME 1 {name}") == "ERR syntax"
     }
@@ -67,7 +68,7 @@ test "a name has to be printable and unlike a report's own marks, and its group 
 test "a name is the same whichever kind of space it's typed with" {
   space = each("\u{a0}", "\u{3000}", " \u{202f}")
   with_server(() => {
-    _ = send_levels(midnight, two_loads)
+    send_two_loads()
     expect ask("NAME 1 washing machine") == [] and ask("NAME 2 washing{space}machine") == []
     expect names() == ["washing machine", "washing machine"]
   })
@@ -76,17 +77,24 @@ test "a name is the same whichever kind of space it's typed with" {
 test "a name can't look empty, or hide a report's mark behind something invisible" {
   name = each("\u{200b}", "\u{200b}#2", "\u{feff}?")
   with_server(() => {
-    _ = send_levels(midnight, two_loads)
+    send_two_loads()
     expect send("family", "NAME 1 {name}") == "ERR syntax"
   })
 }
 
 test "a name and a run that reach one group at the same time are both kept" {
   with_server(() => {
-    at = send_levels(midnight, two_loads)
+    send_two_loads()
     _ = simulate(
       only: [],
-      () => tasks.all(() => ask("NAME 1 kettle"), () => send_levels(at, two_loads)),
+      () => tasks.all(
+        () => ask("NAME 1 kettle"),
+        () => send_power(
+          [("00:08", 0), ("00:09", 1000), ("00:12", 0), ("00:13", 1100), ("00:15", 0)],
+          through: "00:15:40",
+          interval: 20,
+        ),
+      ),
     )
     expect ask("GROUPS")[0] == "group 1 1000W runs 2 usually 180s kettle"
   })
@@ -94,7 +102,7 @@ test "a name and a run that reach one group at the same time are both kept" {
 
 test "whatever fails, a confirmed name is kept" {
   with_server(() => {
-    _ = send_levels(midnight, two_loads)
+    send_two_loads()
     reply = simulate(() => send("family", "NAME 1 kettle"))
     close("family")
     sign_in("family")
@@ -105,7 +113,7 @@ test "whatever fails, a confirmed name is kept" {
 
 test "a name whose sender has gone is shown once it's saved, and not before" {
   with_server(() => {
-    _ = send_levels(midnight, two_loads)
+    send_two_loads()
     set_disk_fault(:slow(2s))
     expect write_bytes("family", "NAME 1 kettle\n", 100ms).bytes().is_empty()
     close("family")
@@ -118,9 +126,9 @@ test "a name whose sender has gone is shown once it's saved, and not before" {
 
 test "a run between two groups that already have one name is that appliance's" {
   with_server(() => {
-    at = send_levels(midnight, two_loads)
+    send_two_loads()
     expect ask("NAME 1 oven") == [] and ask("NAME 2 Oven") == []
-    _ = send_levels(at, [(1, 1050), (1, 0)])
+    send_power([("00:08", 1050), ("00:09", 0)], through: "00:09:40", interval: 20)
     expect ask("RUNS 2026-01-01")[2].ends_with("1050W oven")
   })
 }
@@ -164,10 +172,10 @@ test "giving two groups one name by mistake can be undone, though a run ended me
     run = "run 2026-01-01T00:50:00+00:00 600s 90W"
     send_tens([100, 184, 100, 196, 100])
     expect ask("NAME 1 freezer") == [] and ask("NAME 2 freezer") == []
-    send_minutes(50, [(10, 190)])
+    send_power([("00:50", 190)], through: "00:59")
     expect ask("NOW")[1..] == ["running 2026-01-01T00:50:00+00:00 540s 90W limit 21600s freezer"]
 
-    send_minutes(60, [(10, 100)])
+    send_power([("01:00", 100)], through: "01:09")
     expect last_run() == "{run} freezer"
     expect ask("GROUPS")
       == ["group 1 84W runs 1 usually 600s freezer", "group 2 96W runs 1 usually 600s freezer"]

@@ -1,6 +1,6 @@
 // Readers' connections: signing in, bad lines, idling and shutdowns.
 import server/scenarios { checkpoint, send_sigterm, wait, write_bytes }
-import ../main { ask, midnight, monitor_token, send, send_levels, sign_in, two_loads, with_server }
+import ../main { ask, midnight, monitor_token, send, send_two_loads, sign_in, with_server }
 
 with scenarios
 
@@ -18,7 +18,7 @@ test "nothing is answered without a reader's token" {
 test "a stranger is sent the same whatever is saved, and changes nothing" {
   has_readings = each(false, true)
   with_server(() => {
-    if has_readings { _ = send_levels(midnight, two_loads) }
+    if has_readings { send_two_loads() }
     if has_readings { expect ask("TARIFF 2026-01-01 1 00:00 1") == [] }
     requests = "NOW\nGROUPS\nDAY 2026-01-01\nRUNS 2026-01-01\nNAME 1 mine\nNAME 9 mine\n"
       + "BILL 2026-01-01 2026-01-01\nTARIFFS\nTARIFF 2026-01-02 1 00:00 1\nUNTARIFF 2026-01-01\n"

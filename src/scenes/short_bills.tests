@@ -1,6 +1,6 @@
 // Bills that list only the dearest appliances.
 import server/scenarios
-import ../main { ask, night_tariff, send, send_minutes, send_tens, sign_in, with_server }
+import ../main { ask, night_tariff, send, send_power, send_tens, sign_in, with_server }
 
 with scenarios
 
@@ -10,8 +10,19 @@ const car_line = "appliance 28800Wh 103680000J 2.97 car"
 
 // The third to run has no name.
 fn send_four_appliances() {
-  send_minutes(0, [(60, 100), (240, 7300), (120, 100), (6, 2100), (54, 100), (6, 1100), (594, 100)])
-  send_minutes(18 * 60, [(420, 3100), (1381, 100)])
+  send_power(
+    [
+      ("00:00", 100),
+      ("01:00", 7300),
+      ("05:00", 100),
+      ("07:00", 2100),
+      ("07:06", 100),
+      ("08:00", 1100),
+      ("08:06", 100),
+    ],
+    through: "17:59",
+  )
+  send_power([("18:00", 3100), ("2026-01-02 01:00", 100)], through: "2026-01-03 00:00")
   for request in ["NAME 1 car", "NAME 2 kettle", "NAME 4 heater", night_tariff] {
     expect ask(request) == []
   }
@@ -69,7 +80,18 @@ test "a short bill counts groups of one name once, and goes by energy when nothi
 
 test "a short bill shows a dear background and unexplained rest, and doesn't count them" {
   with_server(() => {
-    send_minutes(0, [(10, 100), (10, 184), (10, 100), (10, 196), (40, 100), (1360, 190), (3, 100)])
+    send_power(
+      [
+        ("00:00", 100),
+        ("00:10", 184),
+        ("00:20", 100),
+        ("00:30", 196),
+        ("00:40", 100),
+        ("01:20", 190),
+        ("2026-01-02 00:00", 100),
+      ],
+      through: "2026-01-02 00:02",
+    )
     expect ask("TARIFF 2026-01-01 0 00:00 5") == []
     expect ask("BILL 2026-01-01 2026-01-01 1") == [
       "bill 2026-01-01 2026-01-01 measured 86400s of 86400s priced 1 of 1 days",
@@ -118,10 +140,12 @@ test "other has its lines' watt-hours, even when they were all rounded the same 
 test "other is never a hundredth from its exact cost, though the sum of its lines' costs is" {
   with_server(() => {
     // Five appliances use 60 Wh each, which costs 0.004.
-    send_minutes(0, [(3, 0)])
-    for i, minutes in [3, 4, 5, 6, 10] {
-      send_minutes(3 + 15 * i, [(minutes, 3600 / minutes), (15 - minutes, 0)])
-    }
+    send_power([("00:00", 0)], through: "00:02")
+    send_power([("00:03", 1200), ("00:06", 0)], through: "00:17")
+    send_power([("00:18", 900), ("00:22", 0)], through: "00:32")
+    send_power([("00:33", 720), ("00:38", 0)], through: "00:47")
+    send_power([("00:48", 600), ("00:54", 0)], through: "01:02")
+    send_power([("01:03", 360), ("01:13", 0)], through: "01:17")
 
     expect ask("TARIFF 2026-01-01 0 00:00 0.06667") == []
     expect listed_by(two_days).map(line => line.contains(" 0.01 "))

@@ -1,9 +1,7 @@
 // Setting, listing and removing tariffs.
 import tasks
 import server/scenarios { close, set_disk_fault }
-import ../main {
-  ask, midnight, night_tariff, restart, send, send_levels, sign_in, two_loads, with_server,
-}
+import ../main { ask, night_tariff, restart, send, send_two_loads, sign_in, with_server }
 
 with scenarios
 
@@ -108,7 +106,7 @@ test "of two who remove a tariff at the same time, one is told that it's missing
       () => tasks.all(
         () => send("family", "UNTARIFF 2026-01-01"),
         () => send("partner", "UNTARIFF 2026-01-01"),
-        () => send_levels(midnight, two_loads),
+        () => send_two_loads(),
       ),
     )
     expect [first, second].sorted() == ["ERR missing", "OK 0"]
