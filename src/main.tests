@@ -106,3 +106,11 @@ pub fn send_tens(powers: [Int]) {
   readings = List.filled_by(10 * powers.size, i => "{midnight + 60 * i} {powers[i / 10]}")
   expect send_readings(readings.join(" ")).starts_with("OK")
 }
+
+// Sends a reading each minute, as the power sinks by 5 W a minute, which is too slow to make a
+// step.
+pub fn send_sinking(first: (Str, Int), last: (Str, Int)) {
+  start = at(first.0)
+  expect last.1 == first.1 - 5 * (at(last.0) - start) / 60
+  send_series(first.0, last.0, 60, now => first.1 - 5 * (now - start) / 60)
+}

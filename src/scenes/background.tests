@@ -86,3 +86,20 @@ test "the runs come first once the quiet minutes are 30 W above the whole day" {
     expect lines[3].ends_with(background) and lines[4].ends_with(unexplained)
   })
 }
+
+test "a load that's on past midnight is its first day's background until it ends" {
+  with_server(() => {
+    total = "total 50066Wh 180240000J"
+    send_power([("00:00", 100), ("00:10", 2100)], through: "2026-01-02 00:00")
+    expect ask("DAY 2026-01-01")[1..]
+      == [total, "background 50066Wh 180240000J 2100W", "unexplained 0Wh 0J"]
+
+    send_power([("2026-01-02 00:01", 2100), ("2026-01-02 00:10", 100)], through: "2026-01-02 00:12")
+    expect ask("DAY 2026-01-01")[1..] == [
+      total,
+      "appliance 47666Wh 171600000J #1",
+      "background 2400Wh 8640000J 100W",
+      "unexplained 0Wh 0J",
+    ]
+  })
+}

@@ -1,6 +1,6 @@
 // Loads that a tie or a silence has put in doubt.
 import server/scenarios
-import ../main { ask, restart, send_power, with_server }
+import ../main { ask, restart, send_power, send_sinking, with_server }
 
 with scenarios
 
@@ -114,5 +114,49 @@ test "a water heater outlasts a car, during whose charge a days-old heater in do
       "run 2026-01-03T13:20:00+00:00 31200s 3000W #2",
     ]
     expect ask("DAY 2026-01-03")[2] == "appliance 26000Wh 93600000J #2"
+  })
+}
+
+test "a load in doubt isn't subtracted from the lowest level of the day on which it started" {
+  with_server(() => {
+    send_power([("23:00", 100), ("23:10", 2100)], through: "2026-01-02 00:29")
+    send_power(
+      [("2026-01-02 00:32", 2100), ("2026-01-02 01:00", 100), ("2026-01-02 02:00", 200)],
+      through: "2026-01-02 02:09",
+    )
+    send_sinking(("2026-01-02 02:10", 200), ("2026-01-02 02:20", 150))
+    expect ask("NOW")[1..] == ["running 2026-01-02T02:00:00+00:00 1200s 100W limit 21600s ?"]
+    send_power([("2026-01-02 02:21", 145)], through: "2026-01-02 02:21")
+    expect ask("NOW")[1..] == []
+  })
+}
+
+test "a brief load in doubt brings the house's lowest level down to what was left beneath it" {
+  with_server(() => {
+    // A tie puts 1,000 W in doubt. The days-old heater beneath it stops, and a charger hides its
+    // end.
+    send_power(
+      [
+        ("00:00", 100),
+        ("00:10", 2100),
+        ("2026-01-03 01:00", 3100),
+        ("2026-01-03 01:10", 4100),
+        ("2026-01-03 01:20", 3100),
+        ("2026-01-03 01:30", 1100),
+        ("2026-01-03 01:40", 2600),
+        ("2026-01-03 01:50", 1600),
+        ("2026-01-03 02:00", 2100),
+      ],
+      through: "2026-01-03 02:09",
+    )
+    send_sinking(("2026-01-03 02:10", 2100), ("2026-01-03 07:10", 600))
+    send_power([("2026-01-03 07:11", 600)], through: "2026-01-03 08:59")
+    expect ask("NOW")[1..] == ["overdue 2026-01-03T02:00:00+00:00 25140s 500W limit 21600s ?"]
+
+    send_power([("2026-01-03 09:00", 100)], through: "2026-01-03 09:02")
+    expect ask("RUNS 2026-01-03") == [
+      "run 2026-01-01T00:10:00+00:00 177600s 2000W #1",
+      "run 2026-01-03T02:00:00+00:00 25200s 500W #2",
+    ]
   })
 }

@@ -9,6 +9,10 @@ fn names() -> List<Text> {
   ask("GROUPS").map(line => line.words().list()[7..].join(" "))
 }
 
+fn send_kettle() {
+  send_power([("00:00", 100), ("00:10", 2100), ("00:13", 100)], through: "00:15")
+}
+
 fn last_run() -> Text { ask("RUNS 2026-01-01").last() else "" }
 
 test "similar runs are grouped, and one that fits two groups equally well is unassigned" {
@@ -62,6 +66,24 @@ test "a name has to be printable and unlike a report's own marks, and its group 
 
     for id in [-1, 0, 3] { expect send("family", "NAME {id} kettle") == "ERR missing" }
     expect send("family", "UNNAME 1 2") == "ERR syntax" and names() == ["#1", "#2"]
+  })
+}
+
+test "a name is saved in lower case, with one spelling of ss and of sigma" {
+  with_server(() => {
+    send_kettle()
+    expect ask("NAME 1 Straße") == []
+    expect ask("GROUPS") == ["group 1 2000W runs 1 usually 180s strasse"]
+    for name in ["ΦΩΣ", "φως"] { expect ask("NAME 1 {name}") == [] and names() == ["φωσ"] }
+  })
+}
+
+test "a name may have 100 bytes, and no more" {
+  with_server(() => {
+    longest = "\u{e9}".repeat(50)
+    send_kettle()
+    expect ask("NAME 1 {longest}") == []
+    expect send("family", "NAME 1 {longest}x") == "ERR syntax" and names() == [longest]
   })
 }
 

@@ -1,7 +1,8 @@
 // What NOW says of the loads that are on, and when a waiting load leaves it.
 import server/scenarios { checkpoint, wait }
 import ../main {
-  ask, at, send_power, send_readings, send_series, send_tens, send_two_loads, with_server,
+  ask, at, send_power, send_readings, send_series, send_sinking, send_tens, send_two_loads,
+  with_server,
 }
 
 with scenarios
@@ -13,6 +14,14 @@ fn send_drifting_heater(levels: [Int; 3]) {
 }
 
 const drifting_heater = "run 2026-01-01T00:10:00+00:00 3000s 3000W #1"
+
+// Sends the day's first hours at 100 W. A 2,000 W kettle boils in each, from ten to thirteen past.
+fn send_boils(hours: Int) {
+  for number in 0..hours {
+    hour = number.zero_pad(2)
+    send_power([("{hour}:00", 100), ("{hour}:10", 2100), ("{hour}:13", 100)], through: "{hour}:59")
+  }
+}
 
 test "a reading is live for two minutes" {
   with_server(() => {
@@ -53,6 +62,28 @@ test "a freezer that doesn't stop becomes overdue, and is known by its larger sw
 
     send_power([("02:01:20", 50)], through: "02:02", interval: 20)
     expect ask("NOW").size == 1
+  })
+}
+
+test "one forgotten run sets its group's limit until the group has 11 runs" {
+  (boils, line) = each(
+    (9, "running 2026-01-01T21:00:00+00:00 3600s 2000W limit 72000s #1"),
+    (10, "overdue 2026-01-01T21:00:00+00:00 3600s 2000W limit 480s #1"),
+  )
+  with_server(() => {
+    send_boils(boils)
+    if boils == 9 { send_power([("09:00", 100)], through: "09:59") }
+    send_power([("10:00", 2100), ("20:00", 100), ("21:00", 2100)], through: "22:00")
+    expect ask("NOW")[1..] == [line]
+  })
+}
+
+test "each group has its own limit, though it shares a name" {
+  with_server(() => {
+    send_boils(5)
+    send_power([("05:00", 100), ("05:10", 2300), ("05:13", 100), ("06:00", 2300)], through: "07:00")
+    expect ask("NAME 1 kettle") == [] and ask("NAME 2 kettle") == []
+    expect ask("NOW")[1..] == ["running 2026-01-01T06:00:00+00:00 3600s 2200W limit 21600s kettle"]
   })
 }
 
@@ -103,5 +134,21 @@ test "a freezer is taken to have gone off with a heater whose fall could have be
     expect ask("NOW")[1..] == []
     send_power([("08:00", 100)], through: "08:04")
     expect ask("RUNS 2026-01-01") == [drifting_heater]
+  })
+}
+
+test "a charger that fades out beside a heater stays in sight until the heater stops" {
+  with_server(() => {
+    send_power([("00:00", 100), ("00:10", 1100), ("00:20", 4100)], through: "00:29")
+    send_sinking(("00:30", 4100), ("03:50", 3100))
+    send_power([("03:51", 3100)], through: "07:59")
+    expect ask("NOW")[1..] == [
+      "overdue 2026-01-01T00:10:00+00:00 28140s 1000W limit 21600s ?",
+      "overdue 2026-01-01T00:20:00+00:00 27540s 3000W limit 21600s ?",
+    ]
+
+    send_power([("08:00", 100)], through: "08:02")
+    expect ask("NOW")[1..] == []
+    expect ask("RUNS 2026-01-01") == ["run 2026-01-01T00:20:00+00:00 27600s 3000W #1"]
   })
 }

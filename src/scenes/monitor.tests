@@ -14,6 +14,13 @@ test "repeated and late readings are confirmed, but not added" {
   })
 }
 
+test "of a datagram's readings with one time, the first counts" {
+  with_server(() => {
+    expect send_readings("1767225660 0 1767225600 600 1767225600 900") == "OK 2 1767225660"
+    expect ask("DAY 2026-01-01")[1] == "total 10Wh 36000J"
+  })
+}
+
 test "a datagram with any bad reading is refused whole" {
   with_server(() => {
     for bad in ["{midnight}", "{midnight} 1.5", "noon 5", "{midnight} 99999999999999999999"] {

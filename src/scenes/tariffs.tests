@@ -63,6 +63,7 @@ test "a malformed tariff, or a guest's, is refused and changes nothing" {
       expect send("guest", request) == "ERR denied"
     }
 
+    expect send("guest", "TARIFF 2026-01-01 0 24:00 1") == "ERR syntax"
     expect send("guest", "TARIFFS") == "OK 1\ntariff 2026-01-01 0.00500 00:00 1.00000"
   })
 }
