@@ -1,12 +1,24 @@
 const start = 1_800_000_000
+const two_days_later = start + 2 * 86_400
+const short_silence = 121  // seconds, which is the shortest that isn't measured
 
-// Takes a step each minute, and returns the minutes in which each run started and ended.
-fn pair(edit pairing: Pairing, changes: [(Watts, Watts)]) -> List<(Int, Int)> {
-  var runs = List<(Int, Int)>()
-  for i, (before, after) in changes {
-    if pairing.add(Step { at: start + i * 60, before, after }) is some(run) {
+// Takes a step each minute, beginning at `from` or after the latest step, whichever is later. With
+// `hours_apart`, each level is instead steady for that long. Returns the minutes in which each run
+// started and ended.
+fn pair(
+  edit pairing: Pairing,
+  changes: [(Watts, Watts)],
+  from: Int = start,
+  hours_apart: Int = 0,
+) -> List<(Int, Int)> {
+  var runs = List<(Int, Int)>(), at = max(from, pairing.latest_step + 60)
+  for (before, after) in changes {
+    if pairing.add(Step { at, before, after }) is some(run) {
       runs.push(((run.start - start) / 60, (run.end - start) / 60))
     }
+
+    for hour in 1..=hours_apart { pairing.note_level(at + 3600 * hour, after) }
+    at += max(60, 3600 * hours_apart)
   }
 
   runs
@@ -21,10 +33,27 @@ fn runs_through(levels: [Watts]) -> List<(Int, Int)> {
   pair(edit pairing, steps_through(levels))
 }
 
-fn waiting_after(changes: [(Watts, Watts)]) -> List<Watts> {
+fn pairing_after(changes: [(Watts, Watts)]) -> Pairing {
   var pairing = Pairing()
   _ = pair(edit pairing, changes)
-  pairing.waiting.map(on => on.watts)
+  pairing
+}
+
+fn waiting_after(changes: [(Watts, Watts)]) -> List<Watts> {
+  pairing_after(changes).waiting.map(on => on.watts)
+}
+
+fn hold_for_two_days(edit pairing: Pairing, level: Watts) {
+  for day in 1..=2 {
+    pairing.note_level(pairing.latest_step + day * 86_400, level)
+  }
+}
+
+// A load comes on with this rise, and the house is then at `level` until `two_days_later`.
+fn with_days_old_load(rise: (Watts, Watts), level: Watts) -> Pairing {
+  var pairing = pairing_after([rise])
+  hold_for_two_days(edit pairing, level)
+  pairing
 }
 
 test "runs may nest or overlap" {
@@ -81,12 +110,11 @@ test "a fall is too small for a load that exceeds its rest by over 15 W and over
   // The load starts above the house's lowest, and a heater joins it. The heater then stops.
   var pairing = Pairing()
   pairing.note_level(start, 0)
-  for i, (before, after) in steps_through([1000, 1000 + watts, 4000 + watts]) {
-    _ = pairing.add(Step { at: start + 60 * i, before, after })
-    if i + 1 == silence_after { pairing.note_silence(121) }
-  }
-
-  _ = pairing.add(Step { at: start + 120, before: 4000 + least_rest - lacking, after: 1000 })
+  _ = pair(edit pairing, [(1000, 1000 + watts)])
+  if silence_after == 1 { pairing.note_silence(short_silence) }
+  _ = pair(edit pairing, [(1000 + watts, 4000 + watts)])
+  if silence_after == 2 { pairing.note_silence(short_silence) }
+  _ = pair(edit pairing, [(4000 + least_rest - lacking, 1000)])
   expect pairing.loads().map(on => Int(on.watts)) == List.filled(lacking, watts)
 }
 
@@ -118,16 +146,14 @@ test "a load keeps waiting when small lights that were on before it fade from th
 
 test "a run lasts for a week at most" {
   extra = each(0, 1)
-  var pairing = Pairing()
-  _ = pairing.add(Step { at: start, before: 0, after: 100 })
+  var pairing = pairing_after([(0, 100)])
   run = pairing.add(Step { at: start + 7 * 86_400 + extra, before: 100, after: 0 })
   expect (run is none) == (extra == 1)
 }
 
 test "a load counts as on for a week at most" {
   extra = each(0, 1)
-  var pairing = Pairing()
-  _ = pairing.add(Step { at: start, before: 0, after: 100 })
+  pairing = pairing_after([(0, 100)])
   expect pairing.still_on(Reading { at: start + 7 * 86_400 + extra, watts: 100 }).size == 1 - extra
 }
 
@@ -139,13 +165,9 @@ test "the oldest switch-on makes way when too many are waiting" {
 // Returns the minute and the power of each load in doubt, after a step each minute. There's a short
 // silence between the two lists of levels.
 fn doubts_after(levels: [Watts], later: [Watts] = []) -> List<(Int, Int)> {
-  var pairing = Pairing()
-  _ = pair(edit pairing, steps_through(levels))
-  if not later.is_empty() { pairing.note_silence(121) }
-  for (before, after) in steps_through(later) {
-    _ = pairing.add(Step { at: pairing.latest_step + 60, before, after })
-  }
-
+  var pairing = pairing_after(steps_through(levels))
+  if not later.is_empty() { pairing.note_silence(short_silence) }
+  _ = pair(edit pairing, steps_through(later))
   pairing.in_doubt.map(on => ((on.at - start) / 60, Int(on.watts)))
 }
 
@@ -155,8 +177,7 @@ test "of the switch-ons that fit a fall equally well, all but the newest stay in
 
 test "a tie doesn't keep a load that the level rules out" {
   (level, doubts) = each((500, 1), (499, 0))
-  var pairing = Pairing()
-  _ = pair(edit pairing, [(0, 1000), (1000, 2000), (level + 1000, level)])
+  pairing = pairing_after([(0, 1000), (1000, 2000), (level + 1000, level)])
   expect pairing.in_doubt.size == doubts
 }
 
@@ -179,11 +200,9 @@ test "a fall that ends a load in doubt puts in doubt all that it gives up, and n
 }
 
 test "a load goes on waiting when a much smaller one in doubt stops beneath it" {
-  var pairing = Pairing()
-  _ = pair(edit pairing, [(100, 2100)])
-  pairing.note_silence(121)
-  _ = pairing.add(Step { at: start + 600, before: 2100, after: 5100 })
-  _ = pairing.add(Step { at: start + 660, before: 5100, after: 3100 })
+  var pairing = pairing_after([(100, 2100)])
+  pairing.note_silence(short_silence)
+  _ = pair(edit pairing, steps_through([2100, 5100, 3100]), from: start + 600)
   expect pairing.waiting.map(on => on.watts) == [3000] and pairing.in_doubt.is_empty()
 }
 
@@ -202,50 +221,37 @@ test "a load that's given up is put in doubt even if it's older than the one tha
 }
 
 test "a load that's given up is put in doubt when a days-old one in doubt stops beneath it" {
-  var pairing = Pairing()
-  _ = pairing.add(Step { at: start, before: 100, after: 3100 })
-  pairing.note_silence(121)
-  for day in 1..=2 { pairing.note_level(start + day * 86_400, 3100) }
-  for i, (before, after) in steps_through([3100, 5100, 2100]) {
-    _ = pairing.add(Step { at: start + 2 * 86_400 + 60 * i, before, after })
-  }
-
+  var pairing = with_days_old_load(rise: (100, 3100), level: 3100)
+  pairing.note_silence(short_silence)
+  _ = pair(edit pairing, steps_through([3100, 5100, 2100]), from: two_days_later)
   pairing.note_level(start + 3 * 86_400, 2100)
   expect pairing.waiting.is_empty() and pairing.in_doubt.map(on => on.watts) == [2000]
 }
 
 test "a load stays in doubt when a waiting one beneath it stops" {
   // The last fall fits nothing, and would rule out a load that still stood on 3,000 W.
-  var pairing = Pairing()
-  _ = pair(edit pairing, steps_through([0, 3000, 4000, 5000, 4000, 1000]) + [(1600, 1000)])
+  pairing = pairing_after(steps_through([0, 3000, 4000, 5000, 4000, 1000]) + [(1600, 1000)])
   expect pairing.in_doubt.map(on => on.watts) == [1000]
 }
 
 test "a load that a tie leaves in doubt outlasts a days-old one beneath it" {
-  var pairing = Pairing()
-  _ = pairing.add(Step { at: start, before: 100, after: 3100 })
-  for day in 1..=2 { pairing.note_level(start + day * 86_400, 3100) }
-  for i, (before, after) in steps_through([3100, 4100, 5100, 4100, 1100]) {
-    _ = pairing.add(Step { at: start + 2 * 86_400 + 60 * i, before, after })
-  }
-
+  var pairing = with_days_old_load(rise: (100, 3100), level: 3100)
+  _ = pair(edit pairing, steps_through([3100, 4100, 5100, 4100, 1100]), from: two_days_later)
   expect pairing.still_on(Reading { at: start + 3 * 86_400, watts: 1100 }).map(on => on.watts)
     == [1000]
 }
 
 test "a load stays in doubt through a silence of 1,800 seconds, and no longer one" {
   extra = each(0, 1)
-  var pairing = Pairing()
-  _ = pair(edit pairing, steps_through([0, 1000, 2000, 1000, 1300]))
+  var pairing = pairing_after(steps_through([0, 1000, 2000, 1000, 1300]))
   pairing.note_silence(1800 + extra)
   expect pairing.in_doubt.map(on => on.watts) == if extra == 0 { [1000, 300] } else { [] }
 }
 
 test "a load is in doubt for a week at most, and then takes no other's fall" {
   extra = each(0, 1)
-  var pairing = Pairing()
-  _ = pair(edit pairing, steps_through([0, 1000, 2100]))
-  pairing.note_silence(121)
+  var pairing = pairing_after(steps_through([0, 1000, 2100]))
+  pairing.note_silence(short_silence)
   at = start + 7 * 86_400 + extra
   expect pairing.still_on(Reading { at, watts: 2100 }).size == 2 - extra
   _ = pairing.add(Step { at, before: 2100, after: 1100 })
@@ -258,11 +264,10 @@ test "the oldest load makes way when a tie or a silence puts too many in doubt" 
   tied = doubts_after(rises, later: [6400, 7400, 8400, 7400])
   expect tied.map(doubt => doubt.0) == List.filled_by(64, i => i + 1)
 
-  var pairing = Pairing()
-  _ = pair(edit pairing, steps_through(rises))
-  pairing.note_silence(121)
-  _ = pairing.add(Step { at: start + 64 * 60, before: 6400, after: 7400 })
-  pairing.note_silence(121)
+  var pairing = pairing_after(steps_through(rises))
+  pairing.note_silence(short_silence)
+  _ = pair(edit pairing, [(6400, 7400)])
+  pairing.note_silence(short_silence)
   expect pairing.in_doubt.map(on => ((on.at - start) / 60, Int(on.watts))) == tied
 }
 
@@ -283,27 +288,43 @@ table Appliance | watts: Watts {
   heater        | 3000
 }
 
+// What's really on in a house, beside the pairing that sees only its steps.
+data House {
+  level: Watts,
+  at: Int = start,
+  on_since: Map<Appliance, Int> = Map(),
+  pairing: Pairing = Pairing(),
+}
+
+// Switches an appliance on or off. Returns the run that the pairing found, and the true one.
+fn House.switch(edit self, appliance: Appliance) -> (Run?, Run?) {
+  (before, watts) = (@level, appliance.watts)
+  began = @on_since.swap_remove(appliance)
+  if began is none { @on_since[appliance] = @at }
+  @level = if began is none { before + watts } else { before - watts }
+  found = @pairing.add(Step { at: @at, before, after: @level })
+  (found, began.map(since => Run { start: since, end: @at, rise: watts, fall: watts }))
+}
+
+fn House.expect_all_in_sight(self) {
+  expect @pairing.still_on(Reading { at: @at, watts: @level }).map(on => Int(on.at))
+    == @on_since.values().sorted()
+}
+
 type Hours = Int where 1 <= it <= 40
 
 test "unlike appliances that switch cleanly are all followed, in any order and for up to a week" (
   base: u8,
   switches: [(Appliance, Hours)],
 ) {
-  var pairing = Pairing(), on_since = Map<Appliance, Int>(), at = start, level: Watts = base
+  var house = House { level: base }
   for (appliance, hours) in switches {
-    at += 3600 * hours
-    if at - start > 7 * 86_400 { break }
+    house.at += 3600 * hours
+    if house.at - start > 7 * 86_400 { break }
 
-    watts = appliance.watts
-    began = on_since.swap_remove(appliance)
-    if began is none { on_since[appliance] = at }
-    after = if began is none { level + watts } else { level - watts }
-    expect pairing.add(Step { at, before: level, after })
-      == began.map(since => Run { start: since, end: at, rise: watts, fall: watts })
-
-    level = after
-    expect pairing.still_on(Reading { at, watts: level }).map(on => Int(on.at))
-      == on_since.values().sorted()
+    (found, true_run) = house.switch(appliance)
+    expect found == true_run
+    house.expect_all_in_sight()
   }
 }
 
@@ -319,37 +340,29 @@ test "after days-old loads in doubt, all stay in sight, and those that start lat
   days_old: [Appliance; 2],
   switches: [(Appliance, Pause)],
 ) {
-  var pairing = Pairing(), on_since = Map<Appliance, Int>(), at = start, level: Watts = base
+  var house = House { level: base }
   for appliance in Set.of(days_old) {
-    at += 60
-    on_since[appliance] = at
-    _ = pairing.add(Step { at, before: level, after: level + appliance.watts })
-    level += appliance.watts
+    house.at += 60
+    _ = house.switch(appliance)
   }
 
-  for day in 1..=2 { pairing.note_level(at + day * 86_400, level) }
-  at += 2 * 86_400
-  pairing.note_silence(121)
+  hold_for_two_days(edit house.pairing, house.level)
+  house.at += 2 * 86_400
+  house.pairing.note_silence(short_silence)
 
-  var doubts_until = at
+  var doubts_until = house.at
   for (appliance, pause) in switches {
-    at += pause.seconds
-    if at - start > 7 * 86_400 { break }
-    if not pairing.in_doubt.is_empty() { doubts_until = at }
+    house.at += pause.seconds
+    if house.at - start > 7 * 86_400 { break }
+    if not house.pairing.in_doubt.is_empty() { doubts_until = house.at }
 
-    watts = appliance.watts
-    began = on_since.swap_remove(appliance)
-    if began is none { on_since[appliance] = at }
-    after = if began is none { level + watts } else { level - watts }
-    run = pairing.add(Step { at, before: level, after })
-    if run is not none or (began else at) > doubts_until {
-      expect run == began.map(since => Run { start: since, end: at, rise: watts, fall: watts })
+    (found, true_run) = house.switch(appliance)
+    if found is not none or (true_run?.start else house.at) > doubts_until {
+      expect found == true_run
     }
 
-    level = after
-    pairing.note_level(at, level)
-    expect pairing.still_on(Reading { at, watts: level }).map(on => Int(on.at))
-      == on_since.values().sorted()
+    house.pairing.note_level(house.at, house.level)
+    house.expect_all_in_sight()
   }
 }
 
@@ -366,21 +379,24 @@ test "after a load in doubt has left, a later one fades out only as it nears the
   later: LaterWatts,
 ) {
   // The background drifts while a heater is on for days. A charger hides it as the heater stops.
-  var pairing = Pairing(), at = start
   beneath: Watts = if is_days_old { first_base } else { base }
-  _ = pairing.add(Step { at, before: beneath, after: beneath + heater })
-  for _ in 0..2 {
-    at += if is_days_old { 86_400 } else { 60 }
-    pairing.note_level(at, heater + base)
+  rise: (Watts, Watts) = (beneath, beneath + heater)
+  at = if is_days_old { two_days_later } else { start + 120 }
+  var pairing = if is_days_old {
+    with_days_old_load(rise, level: heater + base)
+  } else {
+    pairing_after([rise])
   }
 
+  pairing.note_level(at, heater + base)
+
   charging = 7200 + Int(base)
-  if charge is :waiting { pairing.note_silence(121) }
+  if charge is :waiting { pairing.note_silence(short_silence) }
   if charge is not :unseen {
     _ = pairing.add(Step { at: at + 60, before: heater + base, after: heater + charging })
   }
 
-  if charge is not :waiting { pairing.note_silence(121) }
+  if charge is not :waiting { pairing.note_silence(short_silence) }
   _ = pairing.add(Step { at: at + 120, before: heater + charging, after: charging })
   _ = pairing.add(Step { at: at + 180, before: charging, after: charging + later })
 
@@ -396,32 +412,18 @@ test "after a load in doubt has left, a later one fades out only as it nears the
 
 test "a load in doubt leaves the house's lowest as it found it, though its two steps differ" {
   rise = each(1900, 2400)
-  var pairing = Pairing()
-  _ = pairing.add(Step { at: start, before: 100, after: 100 + rise })
-  for day in 1..=2 { pairing.note_level(start + day * 86_400, 2100) }
-  pairing.note_silence(121)
-  for i, (before, after) in steps_through([9300, 7300, 7400]) {
-    _ = pairing.add(Step { at: start + 2 * 86_400 + 60 * i, before, after })
-  }
-
+  var pairing = with_days_old_load(rise: (100, 100 + rise), level: 2100)
+  pairing.note_silence(short_silence)
+  _ = pair(edit pairing, steps_through([9300, 7300, 7400]), from: two_days_later)
   expect pairing.waiting.map(on => on.floor) == [100]
 }
 
 // Returns what's waiting after these steps, which follow two days of a 2,000 W heater and a
 // silence.
 fn waiting_after_old_doubt(levels: [Watts], hours_apart: Int = 1) -> List<Watts> {
-  var pairing = Pairing(), at = start + 2 * 86_400
-  _ = pairing.add(Step { at: start, before: 100, after: 2100 })
-  for day in 1..=2 { pairing.note_level(start + day * 86_400, 2100) }
-  pairing.note_silence(121)
-  for (before, after) in steps_through(levels) {
-    _ = pairing.add(Step { at, before, after })
-    for _ in 0..hours_apart {
-      at += 3600
-      pairing.note_level(at, after)
-    }
-  }
-
+  var pairing = with_days_old_load(rise: (100, 2100), level: 2100)
+  pairing.note_silence(short_silence)
+  _ = pair(edit pairing, steps_through(levels), from: two_days_later, hours_apart)
   pairing.waiting.map(on => on.watts)
 }
 
@@ -440,7 +442,7 @@ test "brief loads in doubt don't keep an old lowest level from being forgotten" 
     at = start + day * 86_400
     _ = pairing.add(Step { at, before: base, after: 2000 + Int(base) })
     expect pairing.waiting.map(on => Int(on.floor)) == [Int(min(base, bases[max(day - 1, 0)]))]
-    pairing.note_silence(121)
+    pairing.note_silence(short_silence)
     _ = pairing.add(Step { at: at + 600, before: 2000 + Int(base), after: base })
   }
 }
