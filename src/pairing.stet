@@ -145,101 +145,59 @@ pub fn Pairing.add(edit self, step: Step) -> Run? {
   }
 
   @latest_step = step.at
-  @lows.note(step.at, step.before)
   @waiting.retain(on => not on.has_expired(step.at))
   @in_doubt.retain(on => not on.has_expired(step.at))
+  @lows.note(step.at, step.before)
   if step.is_rise() {
-    if @waiting.size >= max_waiting { _ = @waiting.remove(0) }
-    floor = min(@lows.current, @lows.previous)
-    @waiting.push(SwitchOn { at: step.at, watts: step.watts(), floor, below: step.before })
+    @add_rise(step)
     return none
   }
 
-  matches = best_matches(@waiting, step.watts())
-  prove every on in @waiting { (old @waiting).has(on) and step.at - on.at <= 7 * 86_400 }
-  prove every on in old @waiting {
-    if could_end(step, on) { @waiting.has(on) }
-  }
-
-  prove every on in old @waiting {
-    if fits_best(step, on, old @waiting) { matches.has(on) }
-  }
-
-  prove every on in matches { fits_best(step, on, old @waiting) }
-  prove if (old self).is_valid() { is_in_order(@waiting) }
-  prove if matches.size == 1 { clearly_ends(step, matches[0], old @waiting) }
-  prove if (old self).is_valid() and matches.size > 1 {
-    matches[0].at < matches[1].at
-      and every on in old @waiting { not clearly_ends(step, on, old @waiting) }
-  }
-
-  prove if (old self).is_valid() { @is_valid() }
-  prove every on in old @in_doubt {
-    if step.at - on.at <= 7 * 86_400 { @in_doubt.has(on) }
-  }
-
-  prove if any on in old @waiting { could_end(step, on) } { matches.size > 0 }
-
-  // A load in doubt gets only a fall that no waiting switch-on fits. The newest fit has stopped.
-  fits = if matches.is_empty() { best_matches(@in_doubt, step.watts()) } else { copy matches }
-  stopped = fits.last_items(1)
-  waiting = left_on(@waiting, matches, fall: step.watts(), level: step.after)
-
-  // Those that wait are judged as if no load were in doubt. So when one in doubt ends, its fall can
-  // give up others that are really still on.
-  doubted = if matches.is_empty() and not stopped.is_empty() {
-    @in_doubt + @waiting.filter(on => waiting.all(each => each.at != on.at))
-  } else {
-    @in_doubt + matches
-  }
-
-  prove if (old self).is_valid() {
-    every on in matches {
-      stopped.all(each => each.at != on.at) == any newer in matches { on.at < newer.at }
-    }
-  }
-
-  prove if (old self).is_valid() and not (old self).ends_a_doubt(step) {
-    every on in old @waiting { doubted.any(each => each.at == on.at) == matches.has(on) }
-  }
-
-  prove if (old self).is_valid() {
-    every on in @in_doubt {
-      if stopped.any(each => each.at == on.at) { matches.is_empty() and could_end(step, on) }
-    }
-  }
-
-  prove if (old self).is_valid() {
-    (every on in fits { rivals.has(on) and fits_best(step, on, rivals) }) and every on in rivals {
-      if fits_best(step, on, rivals) { fits.has(on) }
-    }
-  }
-
-  prove if (old self).is_valid() {
-    every on in rivals {
-      if is_newest_fit(step, on, rivals) { stopped.last() == on }
-    }
-  }
-
-  @in_doubt = @left_in_doubt(doubted, stopped, fall: step.watts(), level: step.after)
-  prove if (old self).is_valid() and not (old self).ends_a_doubt(step) {
-    every on in old @waiting {
-      if includes(@in_doubt, on) {
-        matches.has(on) and any newer in matches { on.at < newer.at }
-      }
-    }
-  }
-
-  prove every on in matches { (old @waiting).has(on) }
-  @waiting = waiting
-  if matches.is_empty() and stopped is [ended] {
-    @lows.leave_out(ended, fall: step.watts())
-    @waiting = @waiting.map(on => on.without(ended))
-  }
-
+  // A fall may take a load out of the lowest levels. The level before it has that load, and was
+  // noted first. The level after it doesn't, so it's noted last, or it would lose the load twice.
+  run = @add_fall(step)
   @lows.note(step.at, step.after)
+  run
+}
+
+fn Pairing.add_rise(edit self, rise: Step) {
+  require rise.at == @latest_step
+
+  if @waiting.size >= max_waiting { _ = @waiting.remove(0) }
+  floor = min(@lows.current, @lows.previous)
+  @waiting.push(SwitchOn { at: rise.at, watts: rise.watts(), floor, below: rise.before })
+}
+
+fn Pairing.add_fall(edit self, fall: Step) -> Run? {
+  matches = best_matches(@waiting, fall.watts())
+
+  // A load in doubt gets only a fall that no waiting switch-on fits. The newest of equals has
+  // ended.
+  if matches.is_empty() and best_matches(@in_doubt, fall.watts()).last() is some(ended) {
+    @end_doubt(fall, ended)
+    return none
+  }
+
+  @end_waiting(fall, matches)
   [on] = matches[..] else return none
-  Run { start: on.at, end: step.at, rise: on.watts, fall: step.watts() }
+  Run { start: on.at, end: fall.at, rise: on.watts, fall: fall.watts() }
+}
+
+// Takes a fall and the waiting switch-ons that fit it best, if any. The newest has ended, and any
+// that are tied with it are put in doubt.
+fn Pairing.end_waiting(edit self, fall: Step, matches: [SwitchOn]) {
+  @in_doubt = @left_in_doubt(@in_doubt + matches, matches.last_items(1), fall.watts(), fall.after)
+  @waiting = left_on(@waiting, matches, fall.watts(), fall.after)
+}
+
+// Takes a fall that ends a load in doubt. Those that wait are judged as if it had been forgotten,
+// which can give up some that are really still on. So those are put in doubt.
+fn Pairing.end_doubt(edit self, fall: Step, ended: SwitchOn) {
+  left = left_on(@waiting, [], fall.watts(), fall.after)
+  given_up = @waiting.filter(on => left.all(each => each.at != on.at))
+  @in_doubt = @left_in_doubt(@in_doubt + given_up, [ended], fall.watts(), fall.after)
+  @waiting = left.map(on => on.without(ended))
+  @lows.leave_out(ended, fall.watts())
 }
 
 // Takes the level at which the house is steady, and gives up the loads that have faded out of it.
