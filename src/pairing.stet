@@ -27,7 +27,7 @@ pub fn Run.watts(self) -> Watts { min(@rise, @fall) }
 
 pub fn Run.seconds(self) -> Int { @end - @start }
 
-// A rise that is waiting for its fall.
+// The rise of a load that is waiting for its fall, or is in doubt.
 pub data SwitchOn {
   at: UnixTime,
   watts: Watts,
@@ -35,8 +35,8 @@ pub data SwitchOn {
   below: Watts,  // the level that it was added to, less what has been switched off since
 }
 
-// The lowest steady levels of a UTC day, and of the last day before it that had one. They leave out
-// the loads in doubt that have since ended.
+// The lowest steady levels of a UTC day and of the day before, less the loads in doubt that have
+// since ended. If the day before had no steady level, the last day that had one stands in for it.
 data Lows { day: Int = 0, current: Watts = meter.max_watts, previous: Watts = meter.max_watts }
 
 pub type Pairing {
@@ -186,18 +186,20 @@ fn Pairing.add_fall(edit self, fall: Step) -> Run? {
 // Takes a fall and the waiting switch-ons that fit it best, if any. The newest has ended, and any
 // that are tied with it are put in doubt.
 fn Pairing.end_waiting(edit self, fall: Step, matches: [SwitchOn]) {
-  @in_doubt = @left_in_doubt(@in_doubt + matches, matches.last_items(1), fall.watts(), fall.after)
-  @waiting = left_on(@waiting, matches, fall.watts(), fall.after)
+  @in_doubt = @doubts_after(fall, ended: matches.last_items(1), added: matches)
+  take_out(edit @waiting, gone_at(fall, @waiting, ended: matches))
 }
 
 // Takes a fall that ends a load in doubt. Those that wait are judged as if it had been forgotten,
 // which can give up some that are really still on. So those are put in doubt.
 fn Pairing.end_doubt(edit self, fall: Step, ended: SwitchOn) {
-  left = left_on(@waiting, [], fall.watts(), fall.after)
-  given_up = @waiting.filter(on => left.all(each => each.at != on.at))
-  @in_doubt = @left_in_doubt(@in_doubt + given_up, [ended], fall.watts(), fall.after)
-  @waiting = left.map(on => on.without(ended))
-  @lows.leave_out(ended, fall.watts())
+  given_up = gone_at(fall, @waiting, ended: [])
+  @in_doubt = @doubts_after(fall, ended: [ended], added: given_up)
+  take_out(edit @waiting, given_up)
+
+  // From now on, no load may seem to have faded out for want of this one's power.
+  @waiting = @waiting.map(on => SwitchOn { ..on, floor: on.without([ended]).floor })
+  @lows = @lows.without(ended, fall.watts())
 }
 
 // Takes the level at which the house is steady, and gives up the loads that have faded out of it.
@@ -213,11 +215,9 @@ pub fn Pairing.note_level(edit self, at: UnixTime, level: Watts) {
   }
 
   @lows.note(at, level)
-  if not @in_doubt.is_empty() {
-    @in_doubt = @left_in_doubt(@in_doubt, stopped: [], fall: 0, level)
-  }
+  if not @in_doubt.is_empty() { take_out(edit @in_doubt, faded_at(level, @loads())) }
 
-  @waiting = left_on(@waiting, matches: [], fall: 0, level)
+  take_out(edit @waiting, faded_at(level, @waiting))
 }
 
 // Takes a silence, in which any switch-off may have been missed, so that no load can be paired.
@@ -279,78 +279,92 @@ fn best_matches(waiting: [SwitchOn], fall: Watts) -> List<SwitchOn> {
 // A switch-on may differ by this much from the fall that ends it.
 fn tolerance(fall: Int) -> Int { max(15, fall / 4) }
 
-// Returns the switch-ons that are left after a fall to `level`. All of its matches are taken out.
-fn left_on(waiting: [SwitchOn], matches: [SwitchOn], fall: Watts, level: Watts) -> List<SwitchOn> {
-  claim if is_in_order(waiting) { is_in_order(result) }
-  claim every on in result {
-    any was in waiting { was.at == on.at and was.watts == on.watts }
+// Returns the loads that are in doubt after a fall, of those that were and those that it has
+// `added`. They're judged among all the loads, since a waiting one that stops beneath them lowers
+// their levels.
+fn Pairing.doubts_after(self, fall: Step, ended: [SwitchOn], added: [SwitchOn]) -> List<SwitchOn> {
+  claim every on in result { includes(@in_doubt, on) or includes(added, on) }
+  claim if @is_valid() and is_in_order(added) and (every on in added { @waiting.has(on) }) {
+    is_in_order(result)
+      and (every on in result { not has_time_of(ended, on) })
+      and every on in @in_doubt + added {
+        if outlasts(fall, on, ended) { is_kept(on, result) }
+      }
   }
 
-  claim every on in result {
-    every each in matches { each.at != on.at }
+  var doubts = (@in_doubt + added).sorted_by(on => on.at)
+  if not doubts.is_empty() { take_out(edit doubts, gone_at(fall, @loads(), ended)) }
+  doubts.last_items(max_in_doubt)
+}
+
+// Returns the loads that are off after a fall: those that it `ended`, those that went off with them
+// and those that have faded out. If it ended several, it's a tie, and the newest is taken from it.
+fn gone_at(fall: Step, loads: [SwitchOn], ended: [SwitchOn]) -> List<SwitchOn> {
+  claim if is_in_order(loads) { is_in_order(result) }
+  claim every on in result { loads.has(on) and not outlasts(fall, on, ended) }
+  claim every on in loads {
+    if has_time_of(ended, on) { result.has(on) }
   }
 
-  claim every on in waiting {
-    if outlasts(on, matches, fall, level) { includes(result, on) }
-  }
-
-  rest = fall - (matches.last()?.watts else 0)
-  var left = List<SwitchOn>(), stopped_watts = 0, stopped_floor: Watts = meter.max_watts
-  for done, on in waiting {
-    invariant every kept in left {
-      any was in waiting[..done] { was.at == kept.at and was.watts == kept.watts }
-    }
-
-    // A load that has been on for days is part of a later one's floor, until it stops.
-    below = max(on.below - stopped_watts, 0)
-    lowered = SwitchOn { ..on, floor: min(on.floor, stopped_floor), below }
+  rest = fall.watts() - (ended.last()?.watts else 0)
+  var gone = List<SwitchOn>()
+  for on in loads {
+    lowered = on.without(gone)
 
     // Two things that go off together make one fall that's large enough for both.
-    went_off_too = on.watts <= rest + tolerance(rest) and level < below + on.watts / 2
-    if matches.any(each => each.at == on.at) or went_off_too or lowered.is_ruled_out_by(level) {
-      stopped_watts += on.watts
-      stopped_floor = lowered.floor
-    } else {
-      left.push(lowered)
+    went_off_too = on.watts <= rest + tolerance(rest) and fall.after < lowered.below + on.watts / 2
+    if on.is_among(ended) or went_off_too or lowered.is_ruled_out_by(fall.after) { gone.push(on) }
+  }
+
+  gone
+}
+
+// Returns the loads that have faded out of a steady level.
+fn faded_at(level: Watts, loads: [SwitchOn]) -> List<SwitchOn> {
+  claim every on in result { loads.has(on) and has_faded(level, on) }
+
+  var gone = List<SwitchOn>()
+  for on in loads {
+    if on.without(gone).is_ruled_out_by(level) { gone.push(on) }
+  }
+
+  gone
+}
+
+fn take_out(edit loads: List<SwitchOn>, gone: [SwitchOn]) {
+  claim if is_in_order(old loads) { is_in_order(loads) }
+  claim every on in loads { includes(old loads, on) and not has_time_of(gone, on) }
+  claim every on in old loads { includes(loads, on) or has_time_of(gone, on) }
+
+  if gone.is_empty() { return }
+  loads.retain(on => not on.is_among(gone))
+  for edit on in loads { on = on.without(gone) }
+}
+
+// Returns this load with the levels that it has once `gone` are off. Those that started before it
+// were part of the level below it. If they'd been on for days, they were part of its floor too.
+fn SwitchOn.without(self, gone: [SwitchOn]) -> SwitchOn {
+  claim result.at == @at and result.watts == @watts
+  claim result.floor <= @floor and result.below <= @below
+
+  var lowered = self
+  for each in gone {
+    if each.at < @at {
+      lowered.floor = min(lowered.floor, each.floor)
+      lowered.below = max(lowered.below - each.watts, 0)
     }
   }
 
-  left
+  lowered
 }
 
-// Returns those of `doubted` that are left after a fall to `level`. They're judged among all the
-// loads, since a waiting one that stops beneath them lowers the level that they need.
-fn Pairing.left_in_doubt(
-  self,
-  doubted: [SwitchOn],
-  stopped: [SwitchOn],
-  fall: Watts,
-  level: Watts,
-) -> List<SwitchOn> {
-  claim if @is_valid() { is_in_order(result) }
-  claim every on in result {
-    doubted.any(each => each.at == on.at) and stopped.all(each => each.at != on.at)
-  }
-
-  claim every on in doubted {
-    if (@waiting.has(on) or @in_doubt.has(on)) and outlasts(on, stopped, fall, level) {
-      is_kept(on, result)
-    }
-  }
-
-  left = left_on(@loads(), stopped, fall, level)
-  left.filter(on => doubted.any(each => each.at == on.at)).last_items(max_in_doubt)
-}
+// A load is known by its time, since its levels change.
+fn SwitchOn.is_among(self, loads: [SwitchOn]) -> Bool { loads.any(each => each.at == @at) }
 
 fn SwitchOn.has_expired(self, now: UnixTime) -> Bool { now - @at > max_run_seconds }
 
 // Whether the house is using too little for this to be on, as when a charger has faded out.
 fn SwitchOn.is_ruled_out_by(self, level: Watts) -> Bool { level < @floor + @watts / 2 }
-
-// Lowers the floor that this load hands on when it stops, as `left_on` does for a waiting `ended`.
-fn SwitchOn.without(self, ended: SwitchOn) -> SwitchOn {
-  if ended.at < @at { SwitchOn { ..self, floor: min(@floor, ended.floor) } } else { self }
-}
 
 fn Lows.note(edit self, at: UnixTime, level: Watts) {
   day = at / 86_400
@@ -358,17 +372,28 @@ fn Lows.note(edit self, at: UnixTime, level: Watts) {
   @current = min(@current, level)
 }
 
-fn Lows.leave_out(edit self, ended: SwitchOn, fall: Watts) {
-  @current = low_without(@current, @day, ended, fall)
-  @previous = low_without(@previous, @day - 1, ended, fall)
+// Returns what the lowest levels would have been without a load in doubt, which has ended.
+fn Lows.without(self, ended: SwitchOn, fall: Watts) -> Lows {
+  // The date of `previous` isn't kept. So even an older day's level is judged as the day before's,
+  // and is taken to have all of a load that started on that older day.
+  Lows {
+    day: @day,
+    current: low_without(@current, @day, ended, fall),
+    previous: low_without(@previous, @day - 1, ended, fall),
+  }
 }
 
-// Returns what a day's lowest level would have been without a load.
 fn low_without(low: Watts, day: Int, ended: SwitchOn, fall: Watts) -> Watts {
   was_on_all_day = ended.at / 86_400 < day
-  if not was_on_all_day { return min(low, max(ended.floor, ended.below)) }
-
-  // Its power lies between its two steps, and is taken to be whatever comes closest to its floor.
-  watts = (low - ended.floor).clamp(min(ended.watts, fall), max(ended.watts, fall))
-  max(low - watts, 0)
+  if was_on_all_day {
+    // Its power lies between its two steps, and is taken to be whatever comes closest to its floor.
+    watts = (low - ended.floor).clamp(min(ended.watts, fall), max(ended.watts, fall))
+    max(low - watts, 0)
+  } else {
+    // The low may have none of its power, so nothing is subtracted. But the house is now down to
+    // what was below this load, which is under the low if a days-old load has stopped beneath it.
+    // `below` loses whole switch-ons, surges and all, so it's trusted no further than the floor.
+    // The floor alone may be an earlier day's, and would keep that day's low from being forgotten.
+    min(low, max(ended.floor, ended.below))
+  }
 }

@@ -69,6 +69,10 @@ spec fn is_too_small_for(step: Step, on: SwitchOn, all: [SwitchOn]) -> Bool {
   }
 }
 
+spec fn has_time_of(ons: [SwitchOn], on: SwitchOn) -> Bool {
+  any each in ons { each.at == on.at }
+}
+
 spec fn includes(ons: [SwitchOn], on: SwitchOn) -> Bool {
   any each in ons { each.at == on.at and each.watts == on.watts }
 }
@@ -94,11 +98,11 @@ spec fn is_closest(fall: Int, on: SwitchOn, all: [SwitchOn]) -> Bool {
   }
 }
 
-// Whether a fall to `level` has to leave this load on.
-spec fn outlasts(on: SwitchOn, matches: [SwitchOn], fall: Int, level: Int) -> Bool {
-  rest = fall - (matches.last()?.watts else 0)
-  (has_room(level, on) or (far_exceeds(on, rest) and not has_faded(level, on)))
-    and every each in matches { each.at != on.at }
+// Whether this fall has to leave a load on, given those that it ended.
+spec fn outlasts(fall: Step, on: SwitchOn, ended: [SwitchOn]) -> Bool {
+  rest = drop(fall).abs() - (ended.last()?.watts else 0)
+  (has_room(fall.after, on) or (far_exceeds(on, rest) and not has_faded(fall.after, on)))
+    and not has_time_of(ended, on)
 }
 
 // Takes a step with and without the loads in doubt. This is only here for its claims.
