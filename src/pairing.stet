@@ -88,50 +88,9 @@ pub fn Pairing.add(edit self, step: Step) -> Run? {
     if fits_best(step, on, old @waiting) { @is_spent(on.at) }
   }
 
-  // Those but the newest are put in doubt, and each stays if the level has room for it. No other is
-  // put in doubt, unless it's given up by a fall that ends a load in doubt.
-  claim if (old self).is_valid() {
-    every on in old @waiting {
-      spec is_tied = fits_best(step, on, old @waiting)
-        and any newer in old @waiting { on.at < newer.at and fits_best(step, newer, old @waiting) }
-
-      if is_tied {
-        is_kept(on, @in_doubt) or not has_room(step.after, on)
-      } else {
-        not includes(@in_doubt, on) or ((old self).ends_a_doubt(step) and not @is_waiting(on.at))
-      }
-    }
-  }
-
-  // A load in doubt stays too, unless it's too old, or the fall fits it and none that waits.
-  claim if (old self).is_valid() {
-    every on in old @in_doubt {
-      spec may_end = could_end(step, on)
-        and every other in old @waiting { not could_end(step, other) }
-      if step.at - on.at <= 7 * 86_400 and has_room(step.after, on) and not may_end {
-        is_kept(on, @in_doubt)
-      }
-    }
-  }
-
-  // No load is taken to have gone off with something else at a fall that's too small for it. Unless
-  // it's too old, has faded out or fits the fall best, it goes on waiting, or stays in doubt.
-  claim if (old self).is_valid() and drop(step) >= 0 {
-    every on in old @waiting {
-      if is_too_small_for(step, on, old @waiting) and not fits_best(step, on, old @waiting) {
-        includes(@waiting, on) or step.at - on.at > 7 * 86_400 or has_faded(step.after, on)
-      }
-    }
-  }
-
-  spec rivals = if (old self).ends_a_doubt(step) { old @in_doubt } else { old @waiting }
-  claim if (old self).is_valid() and drop(step) >= 0 {
-    every on in old @in_doubt {
-      spec may_end = (old self).ends_a_doubt(step) and fits_best(step, on, rivals)
-      if is_too_small_for(step, on, rivals) and not may_end {
-        is_kept(on, @in_doubt) or step.at - on.at > 7 * 86_400 or has_faded(step.after, on)
-      }
-    }
+  // Those but the newest are put in doubt, and no load leaves at a fall that's too small for it.
+  claim if (old self).is_valid() { keeps_loads(step, old self, self) } by {
+    expired_loads_play_no_part(step, old self, self)
   }
 
   // Each rise starts to wait, nothing else does, and a switch-on keeps its size while it waits.
@@ -148,16 +107,9 @@ pub fn Pairing.add(edit self, step: Step) -> Run? {
   @waiting.retain(on => not on.has_expired(step.at))
   @in_doubt.retain(on => not on.has_expired(step.at))
   @lows.note(step.at, step.before)
-  if step.is_rise() {
-    @add_rise(step)
-    return none
-  }
-
-  // A fall may take a load out of the lowest levels. The level before it has that load, and was
-  // noted first. The level after it doesn't, so it's noted last, or it would lose the load twice.
-  run = @add_fall(step)
-  @lows.note(step.at, step.after)
-  run
+  if not step.is_rise() { return @add_fall(step) }
+  @add_rise(step)
+  none
 }
 
 fn Pairing.add_rise(edit self, rise: Step) {
@@ -169,16 +121,23 @@ fn Pairing.add_rise(edit self, rise: Step) {
 }
 
 fn Pairing.add_fall(edit self, fall: Step) -> Run? {
-  matches = best_matches(@waiting, fall.watts())
+  proved require drop(fall) >= 0 and are_recent(fall, @waiting) and are_recent(fall, @in_doubt)
+  claim if (old self).is_valid() { @is_valid() and keeps_loads(fall, old self, self) }
+  claim are_recent(fall, @in_doubt)
+
+  matches = best_matches(fall, @waiting)
 
   // A load in doubt gets only a fall that no waiting switch-on fits. The newest of equals has
   // ended.
-  if matches.is_empty() and best_matches(@in_doubt, fall.watts()).last() is some(ended) {
+  if matches.is_empty() and best_matches(fall, @in_doubt).last() is some(ended) {
     @end_doubt(fall, ended)
-    return none
+  } else {
+    @end_waiting(fall, matches)
   }
 
-  @end_waiting(fall, matches)
+  // The level before the fall is already noted, but this one has to come after `end_doubt`. That
+  // takes a load out of the lowest levels, and this level would lose it twice.
+  @lows.note(fall.at, fall.after)
   [on] = matches[..] else return none
   Run { start: on.at, end: fall.at, rise: on.watts, fall: fall.watts() }
 }
@@ -186,6 +145,12 @@ fn Pairing.add_fall(edit self, fall: Step) -> Run? {
 // Takes a fall and the waiting switch-ons that fit it best, if any. The newest has ended, and any
 // that are tied with it are put in doubt.
 fn Pairing.end_waiting(edit self, fall: Step, matches: [SwitchOn]) {
+  proved require drop(fall) >= 0
+    and not @ends_a_doubt(fall)
+    and are_best_fits(fall, matches, @waiting)
+  claim if (old self).is_valid() { @is_valid() and keeps_loads(fall, old self, self) }
+  claim every on in @waiting { includes(old @waiting, on) and not has_time_of(matches, on) }
+
   @in_doubt = @doubts_after(fall, ended: matches.last_items(1), added: matches)
   take_out(edit @waiting, gone_at(fall, @waiting, ended: matches))
 }
@@ -193,6 +158,11 @@ fn Pairing.end_waiting(edit self, fall: Step, matches: [SwitchOn]) {
 // Takes a fall that ends a load in doubt. Those that wait are judged as if it had been forgotten,
 // which can give up some that are really still on. So those are put in doubt.
 fn Pairing.end_doubt(edit self, fall: Step, ended: SwitchOn) {
+  proved require @ends_a_doubt(fall) and @in_doubt.has(ended)
+  proved require if @is_valid() { is_newest_fit(fall, ended, @in_doubt) }
+  claim if (old self).is_valid() { @is_valid() and keeps_loads(fall, old self, self) }
+  claim every on in @waiting { includes(old @waiting, on) }
+
   given_up = gone_at(fall, @waiting, ended: [])
   @in_doubt = @doubts_after(fall, ended: [ended], added: given_up)
   take_out(edit @waiting, given_up)
@@ -258,22 +228,25 @@ fn Pairing.loads(self) -> List<SwitchOn> {
   (@waiting + @in_doubt).sorted_by(on => on.at)
 }
 
-fn best_matches(waiting: [SwitchOn], fall: Watts) -> List<SwitchOn> {
-  claim every on in result { waiting.has(on) and is_closest(fall, on, waiting) }
-  claim every on in waiting {
-    if is_closest(fall, on, waiting) { result.has(on) }
-  }
-
-  claim if is_in_order(waiting) { is_in_order(result) }
+// Returns the loads that a fall fits best, oldest first. If there are several, it's a tie.
+fn best_matches(fall: Step, loads: [SwitchOn]) -> List<SwitchOn> {
+  proved require drop(fall) >= 0 and are_recent(fall, loads)
+  claim are_best_fits(fall, result, loads)
   claim if result.is_empty() {
-    every on in waiting { (on.watts - fall).abs() > max(15, fall / 4) }
+    every on in loads { not could_end(fall, on) }
   } by {
-    spec closest = waiting.min_by(on => (on.watts - fall).abs())
-    prove if closest is some(best) { not is_closest(fall, best, waiting) }
+    spec closest = loads.min_by(on => misfit(fall, on))
+    prove if closest is some(best) { not fits_best(fall, best, loads) }
   }
 
-  sizes = waiting.map(on => on.watts)
-  waiting.filter(on => fit.is_best(fall, on.watts, sizes, tolerance(fall)))
+  claim if result.size == 1 { clearly_ends(fall, result[0], loads) }
+  claim if is_in_order(loads) and result.size > 1 {
+    result[0].at < result[1].at and every on in loads { not clearly_ends(fall, on, loads) }
+  }
+
+  watts = fall.watts()
+  sizes = loads.map(on => on.watts)
+  loads.filter(on => fit.is_best(watts, on.watts, sizes, tolerance(watts)))
 }
 
 // A switch-on may differ by this much from the fall that ends it.
@@ -283,13 +256,15 @@ fn tolerance(fall: Int) -> Int { max(15, fall / 4) }
 // `added`. They're judged among all the loads, since a waiting one that stops beneath them lowers
 // their levels.
 fn Pairing.doubts_after(self, fall: Step, ended: [SwitchOn], added: [SwitchOn]) -> List<SwitchOn> {
+  proved require every on in added { @waiting.has(on) }
+  proved require if @is_valid() { is_in_order(added) }
+  claim if @is_valid() { is_in_order(result) }
   claim every on in result { includes(@in_doubt, on) or includes(added, on) }
-  claim if @is_valid() and is_in_order(added) and (every on in added { @waiting.has(on) }) {
-    is_in_order(result)
-      and (every on in result { not has_time_of(ended, on) })
-      and every on in @in_doubt + added {
-        if outlasts(fall, on, ended) { is_kept(on, result) }
-      }
+  claim every on in result { not has_time_of(ended, on) }
+  claim if @is_valid() {
+    every on in @in_doubt + added {
+      if outlasts(fall, on, ended) { is_kept(on, result) }
+    }
   }
 
   var doubts = (@in_doubt + added).sorted_by(on => on.at)

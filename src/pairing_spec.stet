@@ -44,6 +44,16 @@ spec fn fits_best(step: Step, on: SwitchOn, all: [SwitchOn]) -> Bool {
   }
 }
 
+spec fn are_best_fits(step: Step, matches: [SwitchOn], all: [SwitchOn]) -> Bool {
+  (every on in matches { all.has(on) and fits_best(step, on, all) })
+    and (every on in all { matches.has(on) or not fits_best(step, on, all) })
+    and if is_in_order(all) { is_in_order(matches) }
+}
+
+spec fn are_recent(step: Step, ons: [SwitchOn]) -> Bool {
+  every on in ons { step.at - on.at <= 7 * 86_400 }
+}
+
 // Whether `level` has room for half of this load, above what was beneath it.
 spec fn has_room(level: Int, on: SwitchOn) -> Bool {
   level >= max(on.floor, on.below) + on.watts / 2
@@ -87,15 +97,64 @@ spec fn Pairing.ends_a_doubt(self, step: Step) -> Bool {
   (any on in @in_doubt { could_end(step, on) }) and every on in @waiting { not could_end(step, on) }
 }
 
+spec fn keeps_loads(step: Step, before: Pairing, after: Pairing) -> Bool {
+  puts_ties_in_doubt(step, before, after)
+    and keeps_doubts(step, before, after)
+    and small_fall_keeps_waiting(step, before, after)
+    and small_fall_keeps_doubts(step, before, after)
+}
+
+// Of a tie, all but the newest are put in doubt, and each stays if the level has room for it. No
+// other load is put in doubt, unless it's given up by a fall that ends a load in doubt.
+spec fn puts_ties_in_doubt(step: Step, before: Pairing, after: Pairing) -> Bool {
+  every on in before.waiting {
+    is_tied = fits_best(step, on, before.waiting) and any newer in before.waiting {
+      on.at < newer.at and fits_best(step, newer, before.waiting)
+    }
+
+    if is_tied {
+      is_kept(on, after.in_doubt) or not has_room(step.after, on)
+    } else {
+      not includes(after.in_doubt, on)
+        or (before.ends_a_doubt(step) and not after.is_waiting(on.at))
+    }
+  }
+}
+
+// A load in doubt stays too, unless it's too old, or the fall fits it and none that waits.
+spec fn keeps_doubts(step: Step, before: Pairing, after: Pairing) -> Bool {
+  every on in before.in_doubt {
+    may_end = could_end(step, on) and every other in before.waiting { not could_end(step, other) }
+    if step.at - on.at <= 7 * 86_400 and has_room(step.after, on) and not may_end {
+      is_kept(on, after.in_doubt)
+    }
+  }
+}
+
+// No load is taken to have gone off with something else at a fall that's too small for it. Unless
+// it's too old, has faded out or fits the fall best, it goes on waiting.
+spec fn small_fall_keeps_waiting(step: Step, before: Pairing, after: Pairing) -> Bool {
+  drop(step) < 0 or every on in before.waiting {
+    if is_too_small_for(step, on, before.waiting) and not fits_best(step, on, before.waiting) {
+      includes(after.waiting, on) or step.at - on.at > 7 * 86_400 or has_faded(step.after, on)
+    }
+  }
+}
+
+// Likewise, a load stays in doubt.
+spec fn small_fall_keeps_doubts(step: Step, before: Pairing, after: Pairing) -> Bool {
+  rivals = if before.ends_a_doubt(step) { before.in_doubt } else { before.waiting }
+  drop(step) < 0 or every on in before.in_doubt {
+    may_end = before.ends_a_doubt(step) and fits_best(step, on, rivals)
+    if is_too_small_for(step, on, rivals) and not may_end {
+      is_kept(on, after.in_doubt) or step.at - on.at > 7 * 86_400 or has_faded(step.after, on)
+    }
+  }
+}
+
 // Whether this run could be made of one load's switch-on and switch-off.
 pub spec fn Run.is_plausible(self) -> Bool {
   @end - @start <= 7 * 86_400 and (@rise - @fall).abs() <= max(15, @fall / 4)
-}
-
-spec fn is_closest(fall: Int, on: SwitchOn, all: [SwitchOn]) -> Bool {
-  (on.watts - fall).abs() <= max(15, fall / 4) and every other in all {
-    (on.watts - fall).abs() <= (other.watts - fall).abs() + max(5, fall / 100)
-  }
 }
 
 // Whether this fall has to leave a load on, given those that it ended.
@@ -105,20 +164,57 @@ spec fn outlasts(fall: Step, on: SwitchOn, ended: [SwitchOn]) -> Bool {
     and not has_time_of(ended, on)
 }
 
+spec fn Pairing.recent(self, step: Step) -> Pairing {
+  Pairing {
+    ..self,
+    waiting: @waiting.filter(on => step.at - on.at <= 7 * 86_400),
+    in_doubt: @in_doubt.filter(on => step.at - on.at <= 7 * 86_400),
+  }
+}
+
+// A step is taken once the loads that are too old have left, but the claims speak of all the loads.
+proof fn expired_loads_play_no_part(step: Step, before: Pairing, after: Pairing) {
+  require before.is_valid() and keeps_loads(step, before.recent(step), after)
+  require are_recent(step, after.in_doubt)
+  claim keeps_loads(step, before, after)
+
+  spec recent = before.recent(step)
+  fits_are_recent(step, before.waiting, recent.waiting)
+  fits_are_recent(step, before.in_doubt, recent.in_doubt)
+  prove before.ends_a_doubt(step) == recent.ends_a_doubt(step)
+}
+
+proof fn fits_are_recent(step: Step, all: [SwitchOn], recent: [SwitchOn]) {
+  require recent == all.filter(on => step.at - on.at <= 7 * 86_400)
+  claim every on: SwitchOn { fits_best(step, on, all) == fits_best(step, on, recent) }
+  claim every on: SwitchOn {
+    is_newest_fit(step, on, all) == is_newest_fit(step, on, recent)
+  }
+
+  claim every on: SwitchOn {
+    is_too_small_for(step, on, all) == is_too_small_for(step, on, recent)
+  }
+}
+
 // Takes a step with and without the loads in doubt. This is only here for its claims.
 pub fn doubts_cost_no_run(edit pairing: Pairing, edit without: Pairing, step: Step) -> Bool {
   require step.at > pairing.latest_step
 
-  // It makes the same run, and leaves the same switch-ons waiting, none with a higher floor.
+  // It makes the same run.
   claim result
-  claim pairing.waiting.size == without.waiting.size and every i, on in pairing.waiting {
-    on == SwitchOn { ..without.waiting[i], floor: on.floor }
-      and on.floor <= without.waiting[i].floor
-  }
 
   // Nothing else differs, unless it ends a load in doubt.
   claim (old pairing).ends_a_doubt(step)
     or without == Pairing { ..pairing, in_doubt: without.in_doubt }
+
+  // Even then, it leaves the same switch-ons waiting, none with a higher floor.
+  claim pairing.waiting.size == without.waiting.size and every i, on in pairing.waiting {
+    on == SwitchOn { ..without.waiting[i], floor: on.floor }
+      and on.floor <= without.waiting[i].floor
+  } by {
+    // Only a fall that ends a load in doubt lowers a floor. The proof is slow without this split.
+    cases (old pairing).ends_a_doubt(step)
+  }
 
   without = Pairing { ..pairing, in_doubt: [] }
   pairing.add(step) == without.add(step)
