@@ -1,38 +1,47 @@
-fn candidates_of(powers: [Watts]) -> List<Candidate> {
-  List.filled_by(powers.size, i => Candidate {
-    group: i + 1,
-    appliance: "#{i + 1}",
-    watts: powers[i],
-  })
+fn groups_of(powers: [Watts]) -> List<Group> {
+  List.filled_by(powers.size, i => Group(i + 1, run_of(powers[i], powers[i])))
 }
 
 fn run_of(rise: Watts, fall: Watts, seconds: Int = 60) -> Run {
   Run { start: 1_800_000_000, end: 1_800_000_000 + seconds, rise, fall }
 }
 
+// With no names and no surges, a load that's on is matched just as a run's step is.
+fn best_match(watts: Watts, all: [Group]) -> Match {
+  expect match_load(watts, all) == match_step(watts, all)
+  match_step(watts, all)
+}
+
 test "a step fits a group within 10 W or 8%" {
   expect best_match(100, []) == :nothing
-  expect best_match(100, candidates_of([2000, 110])) == :group(2)
-  expect best_match(100, candidates_of([2000, 111])) == :nothing
-  expect best_match(2000, candidates_of([1840])) == :group(1)
-  expect best_match(2000, candidates_of([1839])) == :nothing
+  expect best_match(100, groups_of([2000, 110])) == :group(2)
+  expect best_match(100, groups_of([2000, 111])) == :nothing
+  expect best_match(2000, groups_of([1840])) == :group(1)
+  expect best_match(2000, groups_of([1839])) == :nothing
 }
 
 test "a step that fits two groups equally well goes to neither, whatever their order" {
   powers: List<Watts> = each([1000, 1100], [1100, 1000], [1100, 40, 1000])
-  expect best_match(each(1045, 1050, 1055), candidates_of(powers)) == :tie
+  expect best_match(each(1045, 1050, 1055), groups_of(powers)) == :tie
 }
 
 test "a step that fits two groups goes to the one that's clearly closer" {
-  expect best_match(1044, candidates_of([1000, 1100])) == :group(1)
-  expect best_match(1056, candidates_of([1000, 1100])) == :group(2)
+  expect best_match(1044, groups_of([1000, 1100])) == :group(1)
+  expect best_match(1056, groups_of([1000, 1100])) == :group(2)
 }
 
 test "a run is grouped by its smaller step, unless either step is a tie" {
-  candidates = candidates_of([1000, 1100])
-  expect match_run(run_of(1100, 1000), candidates) == :group(1)
-  expect match_run(run_of(1050, 1000), candidates) == :tie
-  expect match_run(run_of(1100, 1050), candidates) == :tie
+  all = groups_of([1000, 1100])
+  expect match_run(run_of(1100, 1000), all) == :group(1)
+  expect match_run(run_of(1050, 1000), all) == :tie
+  expect match_run(run_of(1100, 1050), all) == :tie
+}
+
+test "a shared name settles a tie for a load that's on, but not for a run" {
+  var all = groups_of([1000, 1100])
+  for edit group in all { group.name = "oven" }
+  expect match_load(1050, all) == :group(1) and match_load(1051, all) == :group(2)
+  expect match_run(run_of(1050, 1050), all) == :tie
 }
 
 test "a group has the average power of all its runs, and the median length of the latest" {

@@ -175,12 +175,7 @@ fn State.add_to_group(edit self, run: Run) -> GroupId? {
   claim if result is some(id) { @groups.row(id) is not none }
   claim every id: GroupId { (old @groups).row(id) is none or @groups.row(id) is not none }
 
-  candidates = @all_groups().map(group => group.candidate())
-
-  // For either step, a tie among the candidates is a tie among the saved groups.
-  proof groups.ties_agree(run.rise, candidates, listed(@groups), false)
-  proof groups.ties_agree(run.fall, candidates, listed(@groups), false)
-  match groups.match_run(run, candidates) {
+  match groups.match_run(run, @all_groups()) {
     :tie => none
     :group(id) => {
       if not @groups.update(id, group => group.add(run)) { panic("a match is one of the groups") }
@@ -327,16 +322,8 @@ pub fn State.running(self) -> List<Running> {
   }
 
   latest = @latest else return []
-  candidates = @all_groups().map(group => group.rise_candidate())
-  prove every watts: meter.Watts {
-    if groups.fits_two_appliances(watts, listed(@groups)) {
-      groups.best_match(watts, candidates) is :tie
-    }
-  } by {
-    groups.ties_agree(watts, candidates, listed(@groups), true)
-  }
-
-  @pairing.still_on(latest).map(on => match groups.best_match(on.watts, candidates) {
+  all = @all_groups()
+  @pairing.still_on(latest).map(on => match groups.match_load(on.watts, all) {
     :group(id) if not @pairing.is_in_doubt(on) => Running { on, group: @group(id) }
     :group(_) | :tie | :nothing => Running { on, group: none }
   })
