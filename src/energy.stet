@@ -1,11 +1,14 @@
 // Divides a day's measured energy among the appliances, the background and an unexplained rest.
+part energy_spec
+
 import ./meter { Minute }
 import ./pairing { Run }
 
 // With fewer quiet minutes than this, a day's background is found from what its runs leave.
 const min_quiet_minutes = 60
 
-// So it is if they're this far above the whole day, since a load that has no run must be in them.
+// A background is inflated if it's this many watts or more above what 95% of the whole day reaches.
+// Quiet minutes that give such a background must have a load with no run in them, and aren't used.
 const inflated_watts = 30
 
 // A run has no appliance if it's unassigned.
@@ -34,64 +37,6 @@ pub data Breakdown {
   background: Amount,
   background_watts: Int,
   unexplained: Amount,
-}
-
-// The most that a run could have used from `start` until `end`.
-pub spec fn most_used(run: Run, start: Int, end: Int) -> Int {
-  min(run.rise, run.fall) * max(min(run.end, end) - max(run.start, start), 0)
-}
-
-pub spec fn most_used_by(appliance: Text, runs: [LabeledRun], start: Int, end: Int) -> Int {
-  runs.sum(each => if each.appliance == appliance { most_used(each.run, start, end) } else { 0 })
-}
-
-spec fn is_touched(minute_start: Int, runs: [LabeledRun]) -> Bool {
-  any each in runs {
-    each.run.start < minute_start + 60 and minute_start < each.run.end
-  }
-}
-
-spec fn quiet_of(start: Int, minutes: [Minute], runs: [LabeledRun]) -> [Minute] {
-  range_list(0, minutes.size)
-    .map(i => if is_touched(start + 60 * i, runs) { Minute {} } else { minutes[i] })
-    .filter(minute => minute.seconds > 0)
-}
-
-// Whether 95% of the measured minutes reach this power.
-spec fn most_reach(watts: Int, minutes: [Minute]) -> Bool {
-  20 * count_under(watts, minutes) <= minutes.count(each => each.seconds > 0)
-}
-
-spec fn count_under(watts: Int, minutes: [Minute]) -> Int {
-  minutes.count(each => each.seconds > 0 and each.joules / each.seconds < watts)
-}
-
-// Whether there's an hour of quiet minutes, which reach under 30 W more than the whole day does.
-spec fn has_low_quiet_hour(start: Int, minutes: [Minute], runs: [LabeledRun]) -> Bool {
-  quiet = quiet_of(start, minutes, runs)
-  quiet.size >= 60 and every watts: Int {
-    if most_reach(watts, quiet) { most_reach(watts - 29, minutes) }
-  }
-}
-
-// The energy that these minutes have for a constant power, if nothing else is taken from them.
-spec fn joules_up_to(watts: Int, minutes: [Minute]) -> Int {
-  minutes.sum(minute => min(minute.joules, watts * minute.seconds))
-}
-
-spec fn joules_in(minutes: [Minute]) -> Int { minutes.sum(minute => minute.joules) }
-
-pub spec fn joules_from(portions: [Portion]) -> Int { portions.sum(portion => portion.joules) }
-
-spec fn taken_from(minute: Int, portions: [Portion]) -> Int {
-  portions.sum(portion => if portion.minute == minute { portion.joules } else { 0 })
-}
-
-// All the energy that's been divided.
-pub spec fn Division.joules(self) -> Int {
-  @appliances.values().sum(portions => joules_from(portions))
-    + joules_from(@background)
-    + joules_from(@unexplained)
 }
 
 pub fn total_of(portions: [Portion]) -> Int {
@@ -135,7 +80,7 @@ pub fn break_down(start: Int, minutes: [Minute], runs: [LabeledRun]) -> Breakdow
   }
 
   // The background is never 30 W or more above what 95% of the measured minutes reach.
-  claim most_reach(result.background_watts - 29, minutes)
+  claim not is_inflated(result.background_watts, minutes)
 
   parts = divide(start, minutes, runs)
   shares = shares_of(parts.appliances)
@@ -171,7 +116,7 @@ pub fn divide(start: Int, minutes: [Minute], runs: [LabeledRun]) -> Division {
     joules_from(result.background) == joules_up_to(result.background_watts, minutes)
   }
 
-  claim most_reach(result.background_watts - 29, minutes)
+  claim not is_inflated(result.background_watts, minutes)
 
   quiet = quiet_minutes(start, minutes, runs)
   quiet_watts = constant_watts(quiet)
@@ -186,7 +131,7 @@ pub fn divide(start: Int, minutes: [Minute], runs: [LabeledRun]) -> Division {
   } else {
     by_appliance = take_appliances(edit left, start, runs)
     watts = constant_watts(left)
-    proof taking_lowers(watts - 29, minutes, left)
+    proof taking_lowers(lowest_near(watts), minutes, left)
     (watts, take_background(edit left, watts), by_appliance)
   }
 
@@ -311,33 +256,6 @@ fn constant_watts(minutes: [Minute]) -> Int {
   }
 
   powers[powers.size / 20]
-}
-
-proof fn rank_bounds_count(powers: [Int], rank: Int, watts: Int) {
-  require 0 <= rank < powers.size
-  require every j in 0..powers.size {
-    every i in 0..j { powers[i] <= powers[j] }
-  }
-
-  claim (powers.count(power => power < watts) <= rank) == (watts <= powers[rank])
-
-  count_range(powers[rank..], power => power < watts)
-}
-
-spec fn is_left_of(minutes: [Minute], left: [Minute]) -> Bool {
-  left.size == minutes.size and every i in 0..left.size {
-    left[i].seconds == minutes[i].seconds and left[i].joules <= minutes[i].joules
-  }
-}
-
-proof fn taking_lowers(watts: Int, minutes: [Minute], left: [Minute]) {
-  require is_left_of(minutes, left)
-  claim count_under(watts, minutes) <= count_under(watts, left)
-  claim minutes.count(each => each.seconds > 0) == left.count(each => each.seconds > 0)
-
-  if left.size > 0 {
-    taking_lowers(watts, minutes[..left.size - 1], left[..left.size - 1])
-  }
 }
 
 fn take_background(edit left: List<Minute>, watts: Int) -> List<Portion> {
