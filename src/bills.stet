@@ -1,5 +1,5 @@
 // Adds up what each part of the house used over several days, and what that cost.
-import ./energy { Amount, Division, Portion }
+import ./energy { Division, Portion }
 import ./money { Cost }
 import ./tariffs { Price }
 
@@ -15,11 +15,13 @@ pub data Bill {
 // `other` stands for the appliances that a short bill doesn't list, and has their number.
 pub type Part = appliance(Text) | other(Size) | background | unexplained | standing
 
-// One of the lines below a bill's total.
-pub data Item { part: Part, amount: Amount, cost: Cost }
+// One of the lines below a bill's total. Its energy isn't an `energy.Amount`, since `other` adds up
+// watt-hours that are already rounded, and can be further from its joules than that type allows.
+pub data Item { part: Part, joules: Int, watt_hours: Int, cost: Cost }
+  where joules >= 0, watt_hours >= 0
 
-// What such a line says, once its exact `cost` has been rounded to `hundredths`.
-pub data Charge { part: Part, joules: Int, watt_hours: Int, cost: Cost, hundredths: Int }
+// An item, with what its exact cost has been rounded to.
+pub data Charge { item: Item, hundredths: Int }
 
 pub spec fn Bill.joules(self) -> Int {
   @appliances.values().sum(usage => usage.joules) + @background.joules + @unexplained.joules
@@ -38,7 +40,7 @@ spec fn Bill.is_shown_by(self, item: Item) -> Bool {
     :standing => Usage { cost: @standing }
   }
 
-  found is some(usage) and item.amount.joules == usage.joules and item.cost == usage.cost
+  found is some(usage) and item.joules == usage.joules and item.cost == usage.cost
 }
 
 // Whether these portions were added, with each joule at the price of its own minute.
@@ -100,16 +102,20 @@ pub spec fn is_in_order(items: [Item]) -> Bool {
 // they're sorted, as a day's are.
 pub fn Bill.items(self) -> List<Item> {
   // No joule, watt-hour or cost is lost or listed twice, and each item has its own part's.
-  claim result.sum(item => item.amount.joules) == @joules()
-  claim result.sum(item => item.amount.watt_hours) == @joules() / 3600
+  claim result.sum(item => item.joules) == @joules()
+  claim result.sum(item => item.watt_hours) == @joules() / 3600
   claim result.sum(item => item.cost) == @cost()
   claim result.size == @appliances.size + 3 and every item in result { @is_shown_by(item) }
+  claim every item in result {
+    item.joules / 3600 <= item.watt_hours <= item.joules.ceil_div(3600)
+  }
+
   claim is_in_order(result)
 
   var appliances = List<Item>(), listed = 0
   for appliance, usage in @appliances {
-    invariant listed == appliances.sum(item => item.amount.joules)
-    invariant listed / 3600 == appliances.sum(item => item.amount.watt_hours)
+    invariant listed == appliances.sum(item => item.joules)
+    invariant listed / 3600 == appliances.sum(item => item.watt_hours)
     invariant every item in appliances { item.part is :appliance(_) and @is_shown_by(item) }
     invariant listed + _rest.entry_list().sum(each => each.value.joules)
       == @appliances.values().sum(each => each.joules)
@@ -120,9 +126,9 @@ pub fn Bill.items(self) -> List<Item> {
     listed += usage.joules
   }
 
-  appliances.sort_by(item => (-item.cost, -item.amount.joules, item.name()))
-  prove appliances.sum(item => item.amount.joules) == listed
-  prove appliances.sum(item => item.amount.watt_hours) == listed / 3600
+  appliances.sort_by(item => (-item.cost, -item.joules, item.name()))
+  prove appliances.sum(item => item.joules) == listed
+  prove appliances.sum(item => item.watt_hours) == listed / 3600
   prove listed == @appliances.values().sum(each => each.joules)
   appliances + [
     item_after(listed, :background, @background),
@@ -132,60 +138,42 @@ pub fn Bill.items(self) -> List<Item> {
 }
 
 fn item_after(listed: Int, part: Part, usage: Usage) -> Item {
-  Item { part, amount: energy.amount_after(listed, usage.joules), cost: usage.cost }
+  watt_hours = energy.amount_after(listed, usage.joules).watt_hours
+  Item { part, joules: usage.joules, watt_hours, cost: usage.cost }
 }
 
 fn Item.name(self) -> Str {
   if @part is :appliance(name) { name } else { "" }
 }
 
-pub spec fn Charge.is_for(self, item: Item) -> Bool {
-  @part == item.part
-    and @joules == item.amount.joules
-    and @watt_hours == item.amount.watt_hours
-    and @cost == item.cost
-}
-
 // Whether the costs add up to the nearest hundredth to their exact total, and none is negative, or
 // a hundredth or more from its exact cost.
 pub spec fn is_well_rounded(charges: [Charge]) -> Bool {
   charges.sum(charge => charge.hundredths)
-      == (charges.sum(charge => charge.cost) + 1_800_000_000) / 3_600_000_000
+      == (charges.sum(charge => charge.item.cost) + 1_800_000_000) / 3_600_000_000
     and every charge in charges {
       charge.hundredths >= 0
-        and (charge.hundredths * 3_600_000_000 - charge.cost).abs() < 3_600_000_000
+        and (charge.hundredths * 3_600_000_000 - charge.item.cost).abs() < 3_600_000_000
     }
 }
 
 pub fn charges_for(items: [Item]) -> List<Charge> {
-  claim result.size == items.size and every i, item in items { result[i].is_for(item) }
-  claim result.sum(charge => charge.cost) == items.sum(item => item.cost)
+  claim result.size == items.size and every i, item in items { result[i].item == item }
+  claim result.sum(charge => charge.item.joules) == items.sum(item => item.joules)
+  claim result.sum(charge => charge.item.watt_hours) == items.sum(item => item.watt_hours)
+  claim result.sum(charge => charge.item.cost) == items.sum(item => item.cost)
   claim is_well_rounded(result)
 
   costs = money.round_costs(items.map(item => item.cost))
-  List.filled_by(items.size, i => {
-    Item { part, amount, cost } = items[i]
-    Charge {
-      part,
-      joules: amount.joules,
-      watt_hours: amount.watt_hours,
-      cost,
-      hundredths: costs[i],
-    }
-  })
-}
-
-// Whether two charges are the same, but for how their cost was rounded.
-spec fn Charge.is_like(self, charge: Charge) -> Bool {
-  self == Charge { ..charge, hundredths: @hundredths }
+  List.filled_by(items.size, i => Charge { item: items[i], hundredths: costs[i] })
 }
 
 // Keeps the first `count` appliances of a full bill, and replaces the rest by one charge.
 pub fn shorten(full: [Charge], count: Size) -> List<Charge> {
   // Nothing is lost or counted twice, and every cost is still close to its exact one.
-  claim result.sum(charge => charge.joules) == full.sum(charge => charge.joules)
-  claim result.sum(charge => charge.watt_hours) == full.sum(charge => charge.watt_hours)
-  claim result.sum(charge => charge.cost) == full.sum(charge => charge.cost)
+  claim result.sum(charge => charge.item.joules) == full.sum(charge => charge.item.joules)
+  claim result.sum(charge => charge.item.watt_hours) == full.sum(charge => charge.item.watt_hours)
+  claim result.sum(charge => charge.item.cost) == full.sum(charge => charge.item.cost)
   claim if is_well_rounded(full) { is_well_rounded(result) }
 
   // Only the appliances after the first `count` are replaced.
@@ -194,16 +182,16 @@ pub fn shorten(full: [Charge], count: Size) -> List<Charge> {
     result == full
   } else {
     result.size == count + 4
-      and result[count].part is :other(replaced)
+      and result[count].item.part is :other(replaced)
       and replaced == appliances - count
-      and every i in 0..count { result[i].is_like(full[i]) }
-      and every i in 0..3 { result[count + 1 + i].is_like(full[appliances + i]) }
+      and every i in 0..count { result[i].item == full[i].item }
+      and every i in 0..3 { result[count + 1 + i].item == full[appliances + i].item }
   }
 
   // If the sum of their costs is close enough, it's used, and nothing else changes.
   claim if count < appliances {
     spec added = full[count..appliances].sum(charge => charge.hundredths)
-    spec exact = full[count..appliances].sum(charge => charge.cost)
+    spec exact = full[count..appliances].sum(charge => charge.item.cost)
     if (added * 3_600_000_000 - exact).abs() < 3_600_000_000 {
       result[count].hundredths == added
         and result == full[..count] + [result[count]] + full[appliances..]
@@ -213,28 +201,22 @@ pub fn shorten(full: [Charge], count: Size) -> List<Charge> {
   end = full.size - 3  // The background, the unexplained rest and the standing charge come last.
   if count >= end { return full }
 
-  hidden = full[count..end]
-  other = Charge {
-    part: :other(hidden.size),
-    joules: hidden.sum(charge => charge.joules),
-    watt_hours: hidden.sum(charge => charge.watt_hours),
-    cost: hidden.sum(charge => charge.cost),
-    hundredths: hidden.sum(charge => charge.hundredths),
-  }
-
-  var short = full[..count] + [other] + full[end..]
+  other = other_for(full[count..end])
+  short = full[..count] + [other] + full[end..]
+  if money.is_close(other.hundredths, other.item.cost) { return short }
 
   // The hidden costs' rounding can add up to a hundredth, and no cost may be that far out (rule 9
-  // in NOTES.md). Only then does a short bill depart from the full one's costs.
-  if not money.is_close(other.hundredths, other.cost) { round_afresh(edit short) }
-  short
+  // in NOTES.md). Only then is a short bill rounded afresh.
+  charges_for(short.map(charge => charge.item))
 }
 
-fn round_afresh(edit charges: List<Charge>) {
-  claim is_well_rounded(charges)
+fn other_for(hidden: [Charge]) -> Charge {
+  item = Item {
+    part: :other(hidden.size),
+    joules: hidden.sum(charge => charge.item.joules),
+    watt_hours: hidden.sum(charge => charge.item.watt_hours),
+    cost: hidden.sum(charge => charge.item.cost),
+  }
 
-  costs = money.round_costs(charges.map(charge => charge.cost))
-  for i, edit charge in charges { charge.hundredths = costs[i] }
-  prove charges.map(charge => charge.hundredths) == costs
-  prove charges.map(charge => charge.cost) == (old charges).map(charge => charge.cost)
+  Charge { item, hundredths: hidden.sum(charge => charge.hundredths) }
 }

@@ -129,7 +129,7 @@ pub fn bill(
 ) -> List<Text> {
   // Its parts have all the energy that's saved for its days, which is what their reports total.
   claim before charge_lines(items, _) {
-    items.sum(item => item.amount.joules) == joules_of_days(state, from.through(to), home)
+    items.sum(item => item.joules) == joules_of_days(state, from.through(to), home)
   }
 
   claim before charge_lines(items, listed) { bills.is_in_order(items) and listed == count }
@@ -168,7 +168,7 @@ fn prices_of(tariff: Tariff, start: Int, count: Size, home: Zone) -> List<Price>
 fn charge_lines(items: [Item], count: Size?) -> List<Text> {
   // Whatever the count, the total is the nearest hundredth to the exact one. The costs below it add
   // up to just that, and each is under a hundredth from its exact cost.
-  spec joules = items.sum(item => item.amount.joules)
+  spec joules = items.sum(item => item.joules)
   claim any bills.shorten returned charges {
     spec hundredths = charges.sum(charge => charge.hundredths)
     hundredths == (items.sum(item => item.cost) + 1_800_000_000) / 3_600_000_000
@@ -183,7 +183,7 @@ fn charge_lines(items: [Item], count: Size?) -> List<Text> {
     any money.round_costs returned costs {
       every bills.shorten returned charges {
         charges.size == items.size and costs.size == items.size and every i, item in items {
-          charges[i].is_for(item) and charges[i].hundredths == costs[i]
+          charges[i].item == item and charges[i].hundredths == costs[i]
         }
       }
     }
@@ -196,10 +196,10 @@ fn charge_lines(items: [Item], count: Size?) -> List<Text> {
     every bills.shorten returned charges {
       every listed in charges {
         every i, item in items {
-          if listed.part is :appliance(_)
+          if listed.item.part is :appliance(_)
               and item.part is :appliance(_)
-              and item.cost > listed.cost {
-            i < charges.size and charges[i].is_for(item)
+              and item.cost > listed.item.cost {
+            i < charges.size and charges[i].item == item
           }
         }
       }
@@ -207,7 +207,7 @@ fn charge_lines(items: [Item], count: Size?) -> List<Text> {
   }
 
   charges = bills.shorten(bills.charges_for(items), count else items.size)
-  total = energy.amount_after(0, items.sum(item => item.amount.joules))
+  total = energy.amount_after(0, items.sum(item => item.joules))
   cost = money.text(charges.sum(charge => charge.hundredths))
   var lines: List<Text> = ["total {in_units(total)} {cost}"]
   for charge in charges { lines.push(charge_line(charge)) }
@@ -216,8 +216,8 @@ fn charge_lines(items: [Item], count: Size?) -> List<Text> {
 
 fn charge_line(charge: Charge) -> Text {
   cost = money.text(charge.hundredths)
-  figures = "{charge.watt_hours}Wh {charge.joules}J {cost}"
-  match charge.part {
+  figures = "{charge.item.watt_hours}Wh {charge.item.joules}J {cost}"
+  match charge.item.part {
     :appliance(name) => "appliance {figures} {name}"
     :other(count) => "other {figures} appliances {count}"
     :background => "background {figures}"
