@@ -75,6 +75,10 @@ pub fn Group.appliance(self) -> Text {
   @name else "#{@id}"
 }
 
+fn Group.is_same_appliance(self, other: Group) -> Bool {
+  if @name is none and other.name is none { @id == other.id } else { @name == other.name }
+}
+
 pub type Match = group(GroupId) | tie | nothing
 
 // Returns where a run belongs. It's a tie if either of its steps is.
@@ -117,7 +121,7 @@ pub fn match_load(watts: Watts, all: [Group]) -> Match {
     }
   }
 
-  match_closest(watts, all, :switch_on, are_rivals: (a, b) => a.appliance() != b.appliance())
+  match_closest(watts, all, :switch_on, are_rivals: (a, b) => not a.is_same_appliance(b))
 }
 
 // Returns the closest group if it fits, or a tie if a rival of it fits as well.
@@ -127,16 +131,12 @@ fn match_closest(
   power: Power,
   are_rivals: fn(Group, Group) -> Bool,
 ) -> Match {
-  sizes = all.map(group => group.average(power))
-  closest = sizes.find_min_by(size => (size - watts).abs()) else return :nothing
-  if not is_best(watts, sizes[closest], sizes) { return :nothing }
-  for i, group in all {
-    if i != closest and is_best(watts, sizes[i], sizes) and are_rivals(group, all[closest]) {
-      return :tie
-    }
-  }
-
-  :group(all[closest].id)
+  closest = all.min_by(group => (group.average(power) - watts).abs()) else return :nothing
+  best = closest.average(power)
+  if not is_best(watts, best, [best]) { return :nothing }
+  is_tie =
+    all.any(group => is_best(watts, group.average(power), [best]) and are_rivals(group, closest))
+  if is_tie { :tie } else { :group(closest.id) }
 }
 
 // Returns the groups that either of a run's steps fits best.
