@@ -127,8 +127,7 @@ fn Pairing.add_fall(edit self, fall: Step) -> Run? {
 
   matches = best_matches(fall, @waiting)
 
-  // A load in doubt gets only a fall that no waiting switch-on fits. The newest of equals has
-  // ended.
+  // A load in doubt gets only a fall that no waiting switch-on fits. Of equals, it's the newest.
   if matches.is_empty() and best_matches(fall, @in_doubt).last() is some(ended) {
     @end_doubt(fall, ended)
   } else {
@@ -167,7 +166,8 @@ fn Pairing.end_doubt(edit self, fall: Step, ended: SwitchOn) {
   @in_doubt = @doubts_after(fall, ended: [ended], added: given_up)
   take_out(edit @waiting, given_up)
 
-  // From now on, no load may seem to have faded out for want of this one's power.
+  // From now on, no load may seem to have faded out for want of this one's power. Only the
+  // floors change, since what's below each load is still judged as if this one were forgotten.
   @waiting = @waiting.map(on => SwitchOn { ..on, floor: on.without([ended]).floor })
   @lows = @lows.without(ended, fall.watts())
 }
@@ -186,7 +186,6 @@ pub fn Pairing.note_level(edit self, at: UnixTime, level: Watts) {
 
   @lows.note(at, level)
   if not @in_doubt.is_empty() { take_out(edit @in_doubt, faded_at(level, @loads())) }
-
   take_out(edit @waiting, faded_at(level, @waiting))
 }
 
@@ -306,6 +305,7 @@ fn faded_at(level: Watts, loads: [SwitchOn]) -> List<SwitchOn> {
   gone
 }
 
+// Removes the loads that are `gone`, and leaves the others as they are without them.
 fn take_out(edit loads: List<SwitchOn>, gone: [SwitchOn]) {
   claim if is_in_order(old loads) { is_in_order(loads) }
   claim every on in loads { includes(old loads, on) and not has_time_of(gone, on) }

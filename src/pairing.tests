@@ -418,6 +418,14 @@ test "a load in doubt leaves the house's lowest as it found it, though its two s
   expect pairing.waiting.map(on => on.floor) == [100]
 }
 
+test "after a day with no steady level, a load in doubt is subtracted even from its first day's low" {
+  (days, floor) = each((1, 100), (2, 0))
+  var pairing = pairing_after([(100, 2100)])
+  pairing.note_silence(short_silence)
+  _ = pair(edit pairing, steps_through([2100, 100, 200]), from: start + days * 86_400)
+  expect pairing.waiting.map(on => Int(on.floor)) == [floor]
+}
+
 // Returns what's waiting after these steps, which follow two days of a 2,000 W heater and a
 // silence.
 fn waiting_after_old_doubt(levels: [Watts], hours_apart: Int = 1) -> List<Watts> {
