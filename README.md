@@ -165,6 +165,10 @@ may be 0. Had that house also run two small appliances, `BILL 2026-01-01 2026-01
 - A silence costs the runs that span it. A load that starts in one, or outlasts one of over 30 minutes,
   isn't in `NOW`.
 - A load in doubt may not be the one that's really on.
+- A load that outlasts a fall too small for it can still be dropped when two others later go off
+  together.
+- A load can be lost if it starts on top of a charger that hid a days-old load's end, and that then
+  fades out.
 - A load with no run can be billed as background. A day with few quiet minutes can still show too
   little background.
 - Each group has its own limit, even if it shares a name. One forgotten run can set that limit until

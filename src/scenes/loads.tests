@@ -152,3 +152,32 @@ test "a charger that fades out beside a heater stays in sight until the heater s
     expect ask("RUNS 2026-01-01") == ["run 2026-01-01T00:20:00+00:00 27600s 3000W #1"]
   })
 }
+
+// These two show limits that README.md gives.
+test "a load that outlasts a fall too small for it is dropped when two others go off together" {
+  with_server(() => {
+    heater = "running 2026-01-01T00:30:00+00:00"
+    send_tens([100, 700, 1300, 3300, 2100, 3500, 5100])
+    expect ask("NOW").any(line => line.starts_with(heater))
+    send_power([("01:10", 2100)], through: "01:12")
+    expect not ask("NOW").any(line => line.starts_with(heater)) and ask("RUNS 2026-01-01") == []
+  })
+}
+
+test "a load is lost on top of a charger that hid a days-old load's end, and then fades out" {
+  with_server(() => {
+    send_power(
+      [
+        ("00:00", 100),
+        ("00:10", 2100),
+        ("2026-01-03 01:00", 5100),
+        ("2026-01-03 01:10", 3100),
+        ("2026-01-03 01:20", 4100),
+      ],
+      through: "2026-01-03 01:29",
+    )
+    expect ask("NOW").last() == "running 2026-01-03T01:20:00+00:00 540s 1000W limit 21600s ?"
+    send_sinking(("2026-01-03 01:30", 4100), ("2026-01-03 11:30", 1100))
+    expect ask("NOW")[1..] == []
+  })
+}
