@@ -1,10 +1,28 @@
 # One Meter Many Appliances
 
-A server that collects a house's power readings over UDP, and estimates which appliances ran and
-what each used. It finds the steps between steady levels, pairs each switch-on with a switch-off,
-and groups similar pairs. The family names the groups, and readers ask for reports over TCP.
+This server tells a family what is driving its electricity bill, from the one monitor that measures
+the whole house. It estimates which appliances ran, how much energy each used, and what each cost on
+the family's tariff. It also warns, when asked what's on now, about a load that has been left on for
+unusually long, such as a forgotten heater.
+
+The monitor sends its power readings over UDP, and readers ask for reports over TCP.
+
+## The words that it uses
+- A **load** is anything that draws power. A **step** is a change from one steady level of power to
+  another: a rise when a load switches on, and a fall when it switches off.
+- A load is **waiting** from its switch-on until a fall of about the same size ends it.
+- A **run** is a switch-on paired with its fall, such as one boil of a kettle.
+- Runs of similar power make a **group**. The family names the groups that it recognizes, and those
+  with one name are one **appliance**.
+- A **tie** is a step that fits two waiting loads, or two groups, equally well. The server doesn't
+  guess whose energy that is.
+- A load is **in doubt** when the server can't tell whether it's still on, as after a tie or a
+  silence from the monitor. It's still listed as on, but it never becomes a run.
+- The **background** is the power that the house draws all the time. Energy that belongs to neither
+  the background nor an appliance is **unexplained**.
 
 ## Running it
+In bash, build the server and start it:
 
     stet build
     export MONITOR_TOKEN=$(openssl rand -hex 16) FAMILY_TOKEN=$(openssl rand -hex 16)
@@ -19,8 +37,20 @@ Give the monitor and each reader a different token, with no spaces. The server s
 that has a space in it, but never accepts it. Tokens aren't encrypted on their way, so keep both
 ports on a network that you trust.
 
-Once it's listening, in bash, boil a kettle for three minutes, name it and ask for the day:
+The server prints some notices as it starts, and is ready once it prints `listening on`. They aren't
+errors:
+- The warning about `DATA_THERE`, and the `journal` line, say that it found no saved data and is
+  starting empty, as it should the first time. From then on, start it with `DATA_THERE=1`. It will then
+  refuse to start if the data is missing, as it would be after a mistyped `--data`.
+- The `backup` line says that it knows of no copy of the data outside this machine. It makes none by
+  itself. `stet deploy backup` writes a tool that does, and `BACKUP_SENT` names the folder where that
+  tool leaves its receipts. If you don't want a backup, `BACKUP_SENT=none` turns the notice off.
 
+### From readings to a bill
+In the same shell, send the readings of a kettle that boils for three minutes. Then name it, ask for
+the day, set a tariff of 0.50 a day and 0.30 a kWh, and ask for the bill:
+
+    sleep 1       # in case the server is still starting
     t=1767254400  # 2026-01-01, 08:00 UTC
     for watts in 120 120 120 2120 2120 2120 120 120 120; do
       echo "$MONITOR_TOKEN $t $watts" > /dev/udp/127.0.0.1/7001
@@ -28,8 +58,9 @@ Once it's listening, in bash, boil a kettle for three minutes, name it and ask f
     done
     sleep 1
     exec 3<> /dev/tcp/127.0.0.1/7000
-    printf 'AUTH %s\nNAME 1 kettle\nDAY 2026-01-01\n' "$FAMILY_TOKEN" >&3
-    head -8 <&3
+    printf '%s\n' "AUTH $FAMILY_TOKEN" 'NAME 1 kettle' 'DAY 2026-01-01' >&3
+    printf '%s\n' 'TARIFF 2026-01-01 0.50 00:00 0.30' 'BILL 2026-01-01 2026-01-01' >&3
+    head -16 <&3
 
 That prints:
 
@@ -41,6 +72,17 @@ That prints:
     appliance 100Wh 360000J kettle
     background 16Wh 57600J 120W
     unexplained 0Wh 0J
+    OK 0
+    OK 6
+    bill 2026-01-01 2026-01-01 measured 480s of 86400s priced 1 of 1 days
+    total 116Wh 417600J 0.53
+    appliance 100Wh 360000J 0.03 kettle
+    background 16Wh 57600J 0.00
+    unexplained 0Wh 0J 0.00
+    standing 0.50
+
+Had the kettle been left on, the request `NOW` would list it, and in time call it `overdue`. To stop
+the server, run `kill $!`.
 
 ## The monitor's protocol
 A datagram is `TOKEN TIME WATTS [TIME WATTS]...`, in at most 8,192 bytes. A time is in whole seconds
@@ -177,94 +219,48 @@ may be 0. Had that house also run two small appliances, `BILL 2026-01-01 2026-01
 - A stale `NOW` lists what was on at the last reading.
 - `--zone` uses built-in rules, so a change to a zone's rules needs a new build that has them.
 
-## What's proved, and what's tested
-The proofs are about calls that return, so they don't rule out a request that panics. They take the
-libraries at their word: the store, the listener, the comparing of tokens and the time zones. What's
-proved of the saved data holds for a folder that began empty and that only this program has changed.
+## What's proved, and what's only tested
 
-**Energy**
-- A datagram's readings add to each minute just what they measured in it: each one's power times the
-  time until the next, and nothing for a silence, a repeat or a late reading. No change counts a
-  second twice, takes energy away, or alters a minute that had ended by the latest reading.
-- The total that `DAY` prints is all the energy that's saved from that day's start until the next
-  one's, however long the day is. Days are taken to start on a whole minute.
-- The appliances, background and unexplained rest add up exactly to the total, in joules and in
-  watt-hours. No appliance gets more than its own runs' power times their time in that day, so an
-  unassigned run gives none to any.
-- The background's power is never 30 W or more above what 95% of the day's measured minutes reach.
-- On a day with at least 60 quiet minutes that keep to that limit, the background gets its power from
-  every measured minute, as far as that minute's energy goes, whatever ran then.
-- Only tested: printing `DAY`'s other lines, that an appliance does get its energy, the background's
-  exact level, and the bounds of 9999-12-31, which has no next day.
+### Proved
+The proofs cover calls that return, so they don't rule out a request that panics. They trust the
+libraries for storage, networking, tokens and time zones. They assume that days start on a whole
+minute, and that only this program has written to the data folder.
 
-**Runs**
-- A run is a fall and a switch-on that was waiting for one, each with its own time and size. The rise
-  is within 15 W or a quarter of the fall, and at most seven days before it.
-- A fall is paired exactly when one waiting switch-on fits it clearly best, by over 5 W and over 1%.
-  Switch-ons that fit equally well stop waiting, and no later run has them.
-- The runs that are saved are just those pairs. No step is in two of them, none lasts through a
-  silence or starts with one's end, and none is ever changed or removed.
-- A run is saved with no group exactly when one of its steps fits two groups equally well, whatever
-  their names. It's then saved with just the groups that either step fits best.
-- `RUNS` has one line for each saved run that touched the day, earliest first. It ends with the run's
-  group's name or number. For a tie it ends with the name that all of its groups have, or else `?`.
-- Only tested: finding the steps, saving the right group for a run that isn't a tie, the groups'
-  averages, that no report depends on a name that a group no longer has, and printing `GROUPS` and times.
-- At a fall that's too small for it, and that it doesn't fit best, a switch-on goes on waiting, unless
-  it's over seven days old or has faded out. A load in doubt stays likewise, unless 64 others are in doubt.
-- Beyond that, it isn't proved that a switch-on goes on waiting while its load is on. One that's given
-  up too soon gets no run, and can be missing from `NOW`.
+- **Energy.** Each minute gains just what the readings measured in it, and no second is counted twice.
+  `DAY`'s total is all the energy saved for that day, and its parts add up to that exactly. No
+  appliance gets more than its own runs could have used.
+- **The background.** It's never 30 W or more above what 95% of the day's measured minutes reach. On a
+  day with at least 60 quiet minutes that keep to that limit, no run takes any of its energy.
+- **Runs.** A fall is paired exactly when one waiting switch-on fits it clearly best. No step is in two
+  runs, no run spans a silence, and no saved run changes. `RUNS` lists each one that touched the day.
+- **Ties.** A run is saved with no group exactly when one of its steps fits two groups equally well.
+  `RUNS` gives it to an appliance only while all the groups that it fitted best have that name.
+- **Loads that are on.** None is taken to have gone off with something else at a fall that's too small
+  for it. A load in doubt never becomes a run, and each step makes the same run as it would if the
+  loads in doubt had been forgotten just before it.
+- **Bills.** A bill's parts add up to all the energy saved for its days, and each joule is charged once,
+  at the price that was found for its minute. The total is the exact cost to the nearest hundredth.
+  The costs below it add up to it, and none is negative, or a hundredth or more from its exact cost.
+- **Short bills.** Their costs keep to those rules too. They have the full bill's total, and never hide
+  an appliance that's dearer than one that they list.
+- **Access.** Only the monitor's token adds readings, only a reader's sees what's saved, and only the
+  family's changes names and tariffs. A change is confirmed only after the store says that it's saved.
 
-**Loads that are on**
-- A load that's waiting or in doubt counts as on, unless it's over seven days old or the latest
-  reading is too low for it. It has no group if it's in doubt, or fits two appliances equally well.
-- A load in doubt never becomes a run. Each step makes the same run, and leaves the same switch-ons
-  waiting, as if the loads in doubt had been forgotten. So when one goes off, its fall can still end
-  or give up another load. After that fall, no waiting load needs a higher level than it would have.
-- A silence of up to 30 minutes puts every load in doubt.
-- A fall that fits several switch-ons equally well puts all but the newest in doubt. Any other fall
-  puts a load in doubt only if it gives that load up, and fits a load in doubt but no waiting one.
-- A load stays in doubt until a silence of over 30 minutes, or a fall that fits it and no waiting
-  switch-on. It leaves sooner only if it's over seven days old, the level is too low for it, or 64
-  others are in doubt.
-- Only tested: working out how low is too low for a load, timing the silence, that a load in doubt does
-  leave and which one, that the loads which its fall gives up are put in doubt, that no later load
-  fades out for want of its power, overdue loads, and printing `NOW`.
+### Only tested
+- **The estimates.** Only tests check that the steps are found, that a run joins the right group, that
+  an appliance does get its energy, and that the background has the right level. In a made-up noisy
+  house, each appliance gets at least 95% of the energy of the runs whose steps stand apart. The
+  program hasn't met a real monitor.
+- **The warning.** It isn't proved that a load stays in `NOW` for as long as it's really on. When a
+  load does leave, and when it's overdue, are only tested.
+- **Groups.** Only tests check their averages, and that no report depends on a former name.
+- **Bills.** Only tests check that the right prices and standing charges are found, that each part has
+  the energy that its days' `DAY`s give it, the order of equal costs, and that no sum overflows.
+- **Requests and replies.** Letting a reader in, parsing requests and printing most of each reply are
+  only tested. So are a bill's first line, and the total of 9999-12-31, which has no next day.
+- **Crashes.** Simulated crashes and disk faults test that what's confirmed survives.
 
-**Bills**
-- When a day is divided, each joule of each minute goes to just one part. When it's added to a bill,
-  each part gains just its own joules, each charged once at the price that was found for its minute.
-- A bill's parts add up to all the energy that's saved for its days, in joules and in watt-hours.
-- The total is the parts' exact cost to the nearest hundredth. The costs below it add up to just that,
-  and none is negative, or a hundredth or more from its exact cost. That holds for a short bill and
-  its `other` too. In a full bill, those that are rounded up would have lost most, or are the earlier
-  of equals.
-- The appliances are dearest first, by exact cost. A short bill has the full one's total and its first
-  `COUNT` appliances, and never hides one that's dearer than one that it lists.
-- `other` has the number, joules and watt-hours of the lines that it replaces, and the remaining lines
-  keep their energy. It has the sum of their costs, and the remaining lines keep theirs, whenever that
-  sum is under a hundredth from its exact cost.
-- A tariff's price at a time is that of its last time at or before it, or else its last price.
-- Only tested: that a bill gives each part the same energy as its days' `DAY`s do, and that it finds
-  the right price for each minute and the right standing charge for each day. So are the order of
-  appliances that cost the same, the first line (and that a short bill's is the same), printing the
-  costs, the lines below the total and `TARIFFS`, and that no sum overflows.
+The server checks as it runs that no amount is negative, that each step is later than the last, and
+that no minute has over 60 seconds. Nothing checks what the timing of replies gives away.
 
-**Who may do what**
-- A datagram adds readings, or gets a reply, only if its first word is the monitor's token. The rest
-  is accepted exactly when it's pairs of numbers within the limits above, and is then sent to the store.
-- Nothing saved is read or changed for a connection until it has sent `AUTH` and a reader's token.
-  Until then its handler sends only `ERR auth` or `ERR busy`.
-- Only `family` names groups. Its request is sent to the store, and changes only that group's name.
-  The same goes for setting or removing a date's tariff.
-- Readings, names and tariffs are confirmed only after the store has said that they're saved.
-- Only tested: that a reader with a token gets in, parsing a request and choosing its report, the
-  numbers after the monitor's `OK`, and the text sent as a connection is dropped. Nothing checks what
-  the timing of replies gives away.
-
-Checked at run time: no amount is negative, each step is later than the last, and a minute never has
-more than 60 seconds.
-
-The rest is only tested, including that what's confirmed survives crashes and disk faults. In a
-made-up noisy house, each appliance gets at least 95% of the energy of the runs whose steps stand
-apart. It hasn't met a real monitor.
+`stet prove --thorough` checks the proofs, and `stet test --thorough --scripts` runs the tests.
