@@ -80,8 +80,6 @@ proof fn rank_bounds_count(powers: [Int], rank: Int, watts: Int) {
   }
 
   claim (powers.count(power => power < watts) <= rank) == (watts <= powers[rank])
-
-  count_range(powers[rank..], power => power < watts)
 }
 
 proof fn taking_lowers(watts: Int, minutes: [Minute], left: [Minute]) {
