@@ -103,7 +103,7 @@ A request is one line, and the first is `AUTH TOKEN`. A reply is `OK N` and then
 | Request | Lines of the reply |
 |-|-|
 | `DAY [2026-01-01]` | As above, with the largest appliance first. The date is today by default |
-| `RUNS [2026-01-01]` | `run START 180s 2000W kettle`, for each run that touched the day |
+| `RUNS [2026-01-01]` | `run START 180s 2000W kettle`, for each run that touched the day, earliest first |
 | `GROUPS` | `group 1 2000W runs 12 usually 180s kettle`, for each group |
 | `NOW` | `reading TIME 2120W live`, or `stale` after two minutes. Then `running START 60s 2000W limit 480s kettle` for each load that's on, with `overdue` in place of `running` if it has been on unusually long |
 | `NAME 1 kettle`, `UNNAME 1` | None. Groups with the same name are one appliance, on past days too |
