@@ -149,6 +149,7 @@ fn Pairing.end_waiting(edit self, fall: Step, matches: [SwitchOn]) {
     and are_best_fits(fall, matches, @waiting)
   claim if (old self).is_valid() { @is_valid() and keeps_loads(fall, old self, self) }
   claim every on in @waiting { includes(old @waiting, on) and not has_time_of(matches, on) }
+  claim @waiting == left_without(old @waiting, gone_at(fall, old @waiting, matches))
 
   @in_doubt = @doubts_after(fall, ended: matches.last_items(1), added: matches)
   take_out(edit @waiting, gone_at(fall, @waiting, ended: matches))
@@ -161,6 +162,7 @@ fn Pairing.end_doubt(edit self, fall: Step, ended: SwitchOn) {
   proved require if @is_valid() { is_newest_fit(fall, ended, @in_doubt) }
   claim if (old self).is_valid() { @is_valid() and keeps_loads(fall, old self, self) }
   claim every on in @waiting { includes(old @waiting, on) }
+  claim only_floors_are_lower(@waiting, left_without(old @waiting, gone_at(fall, old @waiting, [])))
 
   given_up = gone_at(fall, @waiting, ended: [])
   @in_doubt = @doubts_after(fall, ended: [ended], added: given_up)
@@ -307,6 +309,7 @@ fn faded_at(level: Watts, loads: [SwitchOn]) -> List<SwitchOn> {
 
 // Removes the loads that are `gone`, and leaves the others as they are without them.
 fn take_out(edit loads: List<SwitchOn>, gone: [SwitchOn]) {
+  claim loads == left_without(old loads, gone)
   claim if is_in_order(old loads) { is_in_order(loads) }
   claim every on in loads { includes(old loads, on) and not has_time_of(gone, on) }
   claim every on in old loads { includes(loads, on) or has_time_of(gone, on) }
@@ -321,6 +324,7 @@ fn take_out(edit loads: List<SwitchOn>, gone: [SwitchOn]) {
 fn SwitchOn.without(self, gone: [SwitchOn]) -> SwitchOn {
   claim result.at == @at and result.watts == @watts
   claim result.floor <= @floor and result.below <= @below
+  claim if gone.is_empty() { result == self }
 
   var lowered = self
   for each in gone {

@@ -196,6 +196,17 @@ proof fn fits_are_recent(step: Step, all: [SwitchOn], recent: [SwitchOn]) {
   }
 }
 
+// What `take_out` leaves. This only serves to compare the two calls in `doubts_cost_no_run`.
+spec fn left_without(loads: [SwitchOn], gone: [SwitchOn]) -> [SwitchOn] {
+  loads.filter(on => not has_time_of(gone, on)).map(on => on.without(gone))
+}
+
+spec fn only_floors_are_lower(loads: [SwitchOn], than: [SwitchOn]) -> Bool {
+  loads.size == than.size and every i, on in loads {
+    on == SwitchOn { ..than[i], floor: on.floor } and on.floor <= than[i].floor
+  }
+}
+
 // Takes a step with and without the loads in doubt. This is only here for its claims.
 pub fn doubts_cost_no_run(edit pairing: Pairing, edit without: Pairing, step: Step) -> Bool {
   require step.at > pairing.latest_step
@@ -208,13 +219,7 @@ pub fn doubts_cost_no_run(edit pairing: Pairing, edit without: Pairing, step: St
     or without == Pairing { ..pairing, in_doubt: without.in_doubt }
 
   // Even then, it leaves the same switch-ons waiting, none with a higher floor.
-  claim pairing.waiting.size == without.waiting.size and every i, on in pairing.waiting {
-    on == SwitchOn { ..without.waiting[i], floor: on.floor }
-      and on.floor <= without.waiting[i].floor
-  } by {
-    // Only a fall that ends a load in doubt lowers a floor. The proof is slow without this split.
-    cases (old pairing).ends_a_doubt(step)
-  }
+  claim only_floors_are_lower(pairing.waiting, without.waiting)
 
   without = Pairing { ..pairing, in_doubt: [] }
   pairing.add(step) == without.add(step)
